@@ -20,7 +20,7 @@ const margin = 11.0
 // `inner_width` is how many grains fit from wall to wall. The small dish suits an upright phone.
 pub table Dish | inner_width: Int {
   small        | 60
-  large        | 126
+  large        | 125
 }
 
 pub fn Dish.scene_width(self) -> F64 { F64(@inner_width) + 2.0 * margin }

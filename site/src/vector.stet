@@ -20,7 +20,7 @@ pub fn Vector.is_within(self, distance: F64, of: Vector) -> Bool {
 // A vector of length 1. Zero has no direction, so it's given "up", which is always a way out.
 pub fn Vector.direction(self) -> Vector {
   length = @length()
-  if length > 1e-9 { self / length } else { Vector(0.0, -1.0) }
+  if length > 1e-9 { self * (1.0 / length) } else { Vector(0.0, -1.0) }
 }
 
 pub fn Vector.limited_to(self, most: F64) -> Vector {

@@ -1,0 +1,41 @@
+// Something solid in the paste. It pushes the grains, and they push back just as hard.
+import ./dish { Dish, grain_radius }
+import ./grain { Grain, step_seconds }
+import ./vector { Vector }
+
+// Paste clings to a body from this far off, and loses this share of its slip in each step.
+const cling_distance = 0.5
+const cling = 0.12
+
+// A grain that's inside a body is eased out at this speed for each unit of its depth.
+const easing_rate = 60.0
+const top_easing_speed = 25.0
+
+pub data Body { position: Vector, velocity: Vector = Vector {}, radius: F64, mass: F64 }
+
+pub fn Body.touch(edit self, edit grains: [Grain]) {
+  for edit grain in grains {
+    if not grain.position.is_within(@radius + grain_radius + cling_distance, @position) { continue }
+    offset = grain.position - @position
+    normal = offset.direction()
+    gap = offset.length() - @radius - grain_radius
+    slip = grain.velocity - @velocity
+    least_speed = if gap > 0.0 {
+      -gap / step_seconds
+    } else {
+      min(-gap * easing_rate, top_easing_speed)
+    }
+
+    drag = slip * -cling
+    impulse = drag + normal * max(0.0, least_speed - (slip + drag).dot(normal))
+    grain.velocity += impulse
+    @velocity -= impulse / @mass
+  }
+}
+
+pub fn Body.move(edit self, dish: Dish) {
+  wanted = @position + @velocity * step_seconds
+  allowed = dish.nearest_place_inside(wanted, @radius)
+  @velocity += (allowed - wanted) / step_seconds
+  @position = allowed
+}

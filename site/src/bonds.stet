@@ -1,0 +1,109 @@
+// The forces between neighboring grains.
+//
+// Each pair has a bond, which resists being stretched or squeezed and remembers the load that this
+// took. In liquid paste the load leaks away at once, so the bond is only a drag. In hard paste it
+// stays, so the bond is a strut. That one number is the whole difference between the two.
+import ./grain { Grain }
+import ./hardness { Hardness }
+import ./neighbors { Grid, reach }
+import ./vector { Vector }
+
+// A grain that's more crowded than this pushes its neighbors away, and one that's less pulls.
+const restful_crowding = 1.25
+const stiffness = 40.0
+const strongest_suction = 0.5
+
+// This keeps grains from landing on top of each other.
+const shell_stiffness = 60.0
+const shell_closeness = 0.52
+
+// How firmly a bond resists, and how quickly it stops ringing. Much more of either is unstable.
+const grip = 0.75
+const damping = 0.15
+
+// The share of a bond's load that leaks away in one step.
+const liquid_leak = 0.18
+const solid_leak = 0.004
+
+pub data Bond {
+  a: u16,
+  b: u16,
+
+  // The impulse with which it draws its grains together in each step, or parts them if negative.
+  load: F64 = 0.0,
+
+  // The share of the load that it keeps from one step to the next.
+  memory: F64 = 0.0,
+
+  // These are measured in each step. Closeness runs from 0, at the edge of reach, to 1.
+  direction: Vector = Vector {},
+  closeness: F64 = 0.0,
+  parting_speed: F64 = 0.0,
+}
+
+// Returns a bond for each pair of neighbors, in order of `a`. Those that were bonded before keep
+// their load.
+pub fn relink(earlier: [Bond], grains: [Grain], hardnesses: [Hardness]) -> List<Bond> {
+  grid = Grid(grains)
+  var bonds = List<Bond>(), end = 0
+  bonds.reserve(earlier.size + grains.size)
+  for a, grain in grains {
+    start = end
+    while end < earlier.size and earlier[end].a == a { end += 1 }
+    known = earlier[start..end]
+    grid.each_near(grain.position, b => {
+      if b <= a { return }
+      bond = known.first_where(bond => bond.b == b) else Bond { a: u16(a), b: u16(b) }
+      bonds.push(Bond { ..bond, memory: memory_between(hardnesses[a], hardnesses[b]) })
+    })
+  }
+
+  bonds
+}
+
+fn memory_between(a: Hardness, b: Hardness) -> F64 {
+  softness = 1.0 - (hardness.fraction(a) + hardness.fraction(b)) / 2.0
+  1.0 - solid_leak - liquid_leak * softness * softness * softness
+}
+
+// Takes one step's forces, and changes the grains' velocities by them.
+pub fn exert(edit bonds: [Bond], edit grains: [Grain]) {
+  for edit grain in grains { grain.crowding = 0.0 }
+  for edit bond in bonds {
+    bond.measure(grains[bond.a], grains[bond.b])
+    grains[bond.a].crowding += bond.closeness * bond.closeness
+    grains[bond.b].crowding += bond.closeness * bond.closeness
+  }
+
+  for edit bond in bonds {
+    crowding = (grains[bond.a].crowding + grains[bond.b].crowding) / 2.0
+    impulse = bond.direction * (bond.resist(crowding) - bond.pressure(crowding))
+    grains[bond.a].velocity += impulse
+    grains[bond.b].velocity -= impulse
+  }
+}
+
+inline fn Bond.measure(edit self, a: Grain, b: Grain) {
+  gap = b.position - a.position
+  @direction = gap.direction()
+  @closeness = at_least(0.0, 1.0 - gap.dot(@direction) * (1.0 / reach))
+  @parting_speed = (b.velocity - a.velocity).dot(@direction)
+}
+
+inline fn Bond.pressure(self, crowding: F64) -> F64 {
+  squeeze = at_least(-strongest_suction, (crowding - restful_crowding) * stiffness)
+  squeeze * @closeness + at_least(0.0, @closeness - shell_closeness) * shell_stiffness
+}
+
+// Adds this step's strain to the load, and returns the pull that results.
+inline fn Bond.resist(edit self, crowding: F64) -> F64 {
+  // A crowded grain has more bonds, which would shake it apart if each didn't grip less.
+  strain = @parting_speed * @closeness * grip / at_least(restful_crowding, crowding)
+  @load = @load * @memory + strain
+  @load + strain * damping
+}
+
+// `max` also looks for NaN, which makes the whole simulation a tenth slower.
+fn at_least(least: F64, x: F64) -> F64 {
+  if x > least { x } else { least }
+}

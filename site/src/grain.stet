@@ -1,0 +1,32 @@
+// One particle of the paste, and the clock that moves it.
+import ./dish { Dish }
+import ./vector { Vector }
+
+// Grains find their neighbors and change their hardness once a tick. Forces need shorter steps.
+pub const ticks_per_second = 120
+pub const steps_per_tick = 4
+pub const tick_seconds = 1.0 / F64(ticks_per_second)
+pub const step_seconds = tick_seconds / F64(steps_per_tick)
+
+pub const gravity = 170.0
+
+// At this speed a step is still too short to carry a grain halfway through the glass.
+const top_speed = 260.0
+
+// The share of its speed along the glass or the table that a grain loses in each step.
+const friction = 0.25
+
+// Every grain has a mass of 1, so an impulse is also a change of velocity.
+pub data Grain { position: Vector, velocity: Vector = Vector {}, crowding: F64 = 0.0 }
+
+pub fn Grain.move(edit self, dish: Dish) {
+  @velocity = @velocity.limited_to(top_speed)
+  wanted = @position + @velocity * step_seconds
+  @position = dish.nearest_free_place(wanted)
+  if @position != wanted { @slide_along((@position - wanted).direction()) }
+  @velocity.y += gravity * step_seconds
+}
+
+fn Grain.slide_along(edit self, normal: Vector) {
+  @velocity = (@velocity - normal * min(0.0, @velocity.dot(normal))) * (1.0 - friction)
+}

@@ -1,0 +1,101 @@
+// All the paste. Only this file can add or remove a grain, or change how hard one is.
+import random
+import ./body { Body }
+import ./bonds { Bond }
+import ./dish { Dish, floor_y, grain_radius }
+import ./grain { Grain, steps_per_tick }
+import ./hardness { Hardness, jamming_stress }
+import ./stress { Stress }
+import ./vector { Vector }
+
+const rows_poured = 28
+const row_height = 0.83
+
+pub type Paste {
+  pub readonly dish: Dish,
+  pub readonly grains: List<Grain>,
+
+  // These two have an entry for each grain.
+  pub readonly stresses: List<Stress>,
+  pub readonly hardnesses: List<Hardness>,
+
+  pub readonly bonds: List<Bond> = [],
+}
+  // The number of grains never changes.
+  claim @grains.size == grain_count(@dish)
+  claim @stresses.size == @grains.size and @hardnesses.size == @grains.size
+
+pub fn grain_count(dish: Dish) -> Int { dish.inner_width * rows_poured }
+
+pub fn Paste.new(dish: Dish) -> Paste {
+  claim result.dish == dish
+  claim every hardness in result.hardnesses { hardness == 0 }
+
+  count = grain_count(dish)
+  Paste {
+    dish,
+    grains: pour(dish),
+    stresses: List.filled(count, Stress {}),
+    hardnesses: List.filled(count, 0),
+  }
+}
+
+// Stacks the grains in rows, a little askew so that they don't set like a crystal.
+fn pour(dish: Dish) -> List<Grain> {
+  var rng = random.new(1), grains = List<Grain>(), site = 0
+  while grains.size < grain_count(dish) {
+    (row, column) = (site / dish.inner_width, site % dish.inner_width)
+    x = dish.left() + F64(column) + 0.5 * F64(row % 2) + 0.15 + 0.2 * rng.float()
+    y = floor_y - grain_radius - F64(row) * row_height - 0.2 * rng.float()
+    position = dish.nearest_place_inside(Vector(x, y), grain_radius)
+    if position.is_within(0.4, Vector(x, y)) { grains.push(Grain { position }) }
+    site += 1
+  }
+
+  grains
+}
+
+// Lets one tick pass for the paste and for the bodies that are in it.
+pub fn Paste.tick(edit self, edit bodies: [Body]) {
+  claim @grains.size == old @grains.size
+
+  // A grain's hardness depends on nothing but what it was, and the stress that it's under.
+  claim every i, now in @hardnesses {
+    now == hardness.after_tick((old @hardnesses)[i], @stresses[i].amount())
+  }
+
+  // So an unstressed grain never hardens, and never stays as hard as it was.
+  claim every i, now in @hardnesses {
+    @stresses[i].amount() > jamming_stress or now == 0 or now < (old @hardnesses)[i]
+  }
+
+  @bonds = bonds.relink(@bonds, @grains, @hardnesses)
+  flow(edit @grains, edit @bonds, edit bodies, @dish)
+  stress.measure(@bonds, edit @stresses)
+  respond(edit @hardnesses, @stresses)
+}
+
+fn flow(edit grains: [Grain], edit links: [Bond], edit bodies: [Body], dish: Dish) {
+  for _ in 0..steps_per_tick {
+    bonds.exert(edit links, edit grains)
+    for edit body in bodies {
+      body.touch(edit grains)
+      body.move(dish)
+    }
+
+    for edit grain in grains { grain.move(dish) }
+  }
+}
+
+fn respond(edit hardnesses: [Hardness], stresses: [Stress]) {
+  require stresses.size == hardnesses.size
+  claim every i, now in hardnesses {
+    now == hardness.after_tick((old hardnesses)[i], stresses[i].amount())
+  }
+
+  for i in 0..hardnesses.size {
+    hardnesses[i] = hardness.after_tick(hardnesses[i], stresses[i].amount())
+  }
+}
+
+pub fn Paste.solid_count(self) -> Int { @hardnesses.count(hardness.is_solid) }

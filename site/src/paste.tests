@@ -1,0 +1,50 @@
+fn Paste.rest(edit self, ticks: Int) {
+  var nothing = List<Body>()
+  for _ in 0..ticks { @tick(edit nothing) }
+}
+
+// Drives a heavy disc straight down the middle, until it's about eight grains deep.
+fn poked(speed: F64) -> Paste {
+  var paste = Paste(:small)
+  paste.rest(60)
+  var discs = [
+    Body { position: Vector(41.0, 47.0), velocity: Vector(0.0, speed), radius: 3.5, mass: 1e9 },
+  ]
+  while discs[0].position.y < 55.0 { paste.tick(edit discs) }
+  paste
+}
+
+test "fresh paste lies level and liquid in its dish" {
+  var paste = Paste(each(Dish.small, Dish.large))
+  for _ in 0..120 {
+    paste.rest(1)
+    expect paste.solid_count() == 0
+  }
+
+  expect paste.grains.size == if paste.dish == :small { 1680 } else { 3500 }
+  expect paste.hardnesses.all(hardness => hardness == 0)
+  expect paste.grains.all(grain => paste.dish.is_under(grain.position) and grain.position.y > 49.0)
+}
+
+test "a slow poke leaves the paste liquid" {
+  expect poked(10.0).hardnesses.all(hardness => hardness == 0)
+}
+
+test "a fast poke jams a patch ahead of it, and not the paste by the walls" {
+  paste = poked(120.0)
+  for i, grain in paste.grains {
+    if grain.position.is_within(3.0, Vector(41.0, 63.0)) {
+      expect hardness.is_solid(paste.hardnesses[i])
+    }
+
+    if grain.position.is_within(5.0, Vector(14.0, 54.0)) { expect paste.hardnesses[i] == 0 }
+  }
+
+  expect paste.solid_count() > 150
+}
+
+test "a jammed patch melts away completely when it's left alone" {
+  var paste = poked(120.0)
+  paste.rest(360)
+  expect paste.hardnesses.all(hardness => hardness == 0)
+}
