@@ -1,0 +1,62 @@
+// Colors the paste. Liquid is glossy, and jammed paste goes pale and matte, as the real thing does
+// when its grains suck the water in from its surface.
+import ./field { Field, Sample, edge_density }
+
+data Color { r: F64, g: F64, b: F64 }
+Color is vector
+
+const mint = Color { r: 0.36, g: 0.8, b: 0.6 }
+const chalk = Color { r: 0.97, g: 0.96, b: 0.9 }
+
+// The paste's edge is rounded off over about twice this many samples.
+const bevel = 2
+
+// Returns red, green, blue and alpha for each sample.
+pub fn shade(field: Field) -> List<u8> {
+  heights = relief(field)
+  var pixels = List.filled(field.samples.size * 4, u8(0))
+  for i, sample in field.samples {
+    if sample.density <= 0.0 { continue }
+    slope_x = heights[min(i + 1, heights.size - 1)] - heights[max(i - 1, 0)]
+    slope_y = heights[min(i + field.width, heights.size - 1)] - heights[max(i - field.width, 0)]
+    color = lit(sample * (1.0 / sample.density), slope_x * 4.0, slope_y * 4.0)
+    pixels[i * 4] = to_byte(color.r)
+    pixels[i * 4 + 1] = to_byte(color.g)
+    pixels[i * 4 + 2] = to_byte(color.b)
+    pixels[i * 4 + 3] = 255
+  }
+
+  pixels
+}
+
+// The light is above, to the left and in front.
+fn lit(sample: Sample, slope_x: F64, slope_y: F64) -> Color {
+  facing = 1.0 / (1.0 + slope_x * slope_x + slope_y * slope_y).sqrt()
+  diffuse = (0.3 * slope_x + 0.6 * slope_y + 0.74) * facing
+  glint = max(0.0, (0.2 * slope_x + 0.55 * slope_y + 0.81) * facing - 0.93) / 0.07
+  dryness = sample.hardness
+  body = mint + (chalk - mint) * (0.85 * dryness)
+  texture = sample.grit * (0.012 + 0.07 * dryness)
+  body * (0.62 + 0.48 * diffuse + texture) + glint * glint * 0.6 * (1.0 - dryness)
+}
+
+fn to_byte(level: F64) -> u8 { u8((level * 255.0).to_int_clamped(0, 255)) }
+
+// How far the paste bulges toward the viewer at each sample, from 0 to 1.
+fn relief(field: Field) -> List<F64> {
+  var heights = field.samples.map(sample => min(1.0, sample.density / (2.0 * edge_density)))
+  for _ in 0..2 { heights = blurred(blurred(heights, 1), field.width) }
+  heights
+}
+
+// Averages each value with those up to `bevel` strides to either side of it.
+fn blurred(values: [F64], stride: Int) -> List<F64> {
+  var means: List<F64> = copy values
+  for i in bevel * stride..values.size - bevel * stride {
+    var sum = 0.0
+    for k in -bevel..=bevel { sum += values[i + k * stride] }
+    means[i] = sum * (1.0 / F64(2 * bevel + 1))
+  }
+
+  means
+}
