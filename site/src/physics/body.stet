@@ -11,9 +11,18 @@ const cling = 0.12
 const easing_rate = 60.0
 const top_easing_speed = 25.0
 
-pub data Body { position: Vector, velocity: Vector = Vector {}, radius: F64, mass: F64 }
+pub data Body {
+  position: Vector,
+  velocity: Vector = Vector {}, 
+  radius: F64,
+  mass: F64,
+
+  // How many grains it touched in the last step.
+  contacts: Int = 0,
+}
 
 pub fn Body.touch(edit self, edit grains: [Grain]) {
+  @contacts = 0
   for edit grain in grains {
     if not grain.position.is_within(@radius + grain_radius + cling_distance, @position) { continue }
     offset = grain.position - @position
@@ -28,6 +37,7 @@ pub fn Body.touch(edit self, edit grains: [Grain]) {
 
     drag = slip * -cling
     impulse = drag + normal * max(0.0, least_speed - (slip + drag).dot(normal))
+    @contacts += 1
     grain.velocity += impulse
     @velocity -= impulse / @mass
   }

@@ -1,0 +1,41 @@
+import ./helpers { Player }
+
+test "a slow finger sinks to the bottom, and nothing turns solid" {
+  var player = Player.pressing(:finger, 41.0, 44.0)
+  for y in 45..=70 {
+    player.drag(41.0, F64(y), 0.075)
+    expect player.tray.paste.solid_count() == 0
+  }
+
+  player.wait(1.0)
+  expect player.hand_position().y > 68.0
+}
+
+test "a fast finger is stopped short, and sinks the rest of the way once the pointer rests" {
+  var player = Player.pressing(:finger, 41.0, 30.0)
+  player.wait(0.3)
+  player.drag(41.0, 69.0, 0.2)
+  player.wait(0.15)
+  expect player.hand_position().y < 60.0
+  expect player.tray.paste.solid_count() > 150
+
+  player.wait(4.0)
+  expect player.hand_position().y > 68.0
+  expect player.is_all_liquid()
+}
+
+test "a quick stir jams the paste ahead of the finger, more than behind it" {
+  var player = Player.pressing(:finger, 28.0, 62.0)
+  player.wait(1.5)
+  player.drag(60.0, 62.0, 0.2)
+  (solid, x) = (player.solid_places(), player.hand_position().x)
+  expect solid.count(place => place.x > x) > 2 * solid.count(place => place.x < x)
+  expect solid.any(place => place.x > x + 9.0)
+}
+
+test "a hand stays over the dish, wherever the pointer goes" {
+  var player = Player.pressing(:finger, -50.0, 20.0)
+  expect player.hand_position() == Vector(16.0, 20.0)
+  player.drag(500.0, 20.0, 1.0)
+  expect player.hand_position().is_within(0.01, Vector(66.0, 20.0))
+}

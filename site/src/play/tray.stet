@@ -1,0 +1,55 @@
+// The paste together with all that's been put in it, and what the player can do to them.
+import ../physics/body { Body }
+import ../physics/dish { Dish }
+import ../physics/paste { Paste }
+import ../physics/vector { Vector }
+import ./hand { Hand }
+
+pub type Tool = finger
+
+pub type Command = press(tool: Tool, at: Vector) | release
+
+pub type Tray { pub readonly paste: Paste, pub readonly hand: Hand? = none }
+
+pub fn Tray.new(dish: Dish) -> Tray { Tray { paste: Paste(dish) } }
+
+pub fn Tray.obey(edit self, command: Command) {
+  claim @paste.grains.size == old @paste.grains.size
+
+  // No tool can harden paste by itself. It has to push.
+  claim @paste.hardnesses == old @paste.hardnesses
+
+  match command {
+    :press(tool, at) => @press(tool, at)
+    :release => @hand = none
+  }
+}
+
+fn Tray.press(edit self, tool: Tool, at: Vector) {
+  match tool {
+    :finger => @hand = Hand(:finger, at, @paste.dish)
+  }
+}
+
+// Lets these ticks pass, while the pointer moves steadily to a new place.
+pub fn Tray.advance(edit self, ticks: Int, pointer: Vector) {
+  claim @paste.grains.size == old @paste.grains.size
+
+  start = @hand?.aim else pointer
+  for done in 0..ticks {
+    @tick(start + (pointer - start) * (F64(done + 1) / F64(ticks)))
+  }
+}
+
+fn Tray.tick(edit self, pointer: Vector) {
+  claim @paste.grains.size == old @paste.grains.size
+
+  var bodies = List<Body>()
+  if edit @hand is some(hand) {
+    hand.steer(pointer, @paste.dish)
+    bodies.push(hand.body)
+  }
+
+  @paste.tick(edit bodies)
+  if edit @hand is some(hand) { hand.body = bodies[0] }
+}
