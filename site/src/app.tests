@@ -1,11 +1,54 @@
-import test_tabs { css, open_tab, wait }
+import test_tabs { open_blank_tab, wait }
+import ./helpers { canvas, open_tray, pixels_per_unit, point, press, sight }
 
 with test_tabs
 
-test "the dish is drawn with green paste in its lower part" {
-  tab = open_tab("/")
+test "a hand that only hovers leaves the paste alone" {
+  tab = open_tray()
+  expect sight(tab, 40, 46) == :wall and sight(tab, 40, 56) == :liquid
+  point(tab, 40, 30)
   wait(100ms)
-  box = tab.bounding_box(css("canvas"))
-  expect tab.color_at(css("canvas"), box.width / 2.0, box.height * 0.75).g > 150
-  expect tab.color_at(css("canvas"), box.width / 2.0, box.height * 0.5).g < 110
+  point(tab, 40, 58)
+  wait(200ms)
+  expect sight(tab, 40, 57) == :glove and sight(tab, 40, 64) == :liquid
+}
+
+test "a quick jab is stopped by a pale patch, which melts and lets the finger sink" {
+  tab = open_tray()
+  press(tab, 70, 30)
+  wait(300ms)
+  point(tab, 70, 66)
+  wait(300ms)
+  expect sight(tab, 73, 61) == :solid and sight(tab, 25, 61) == :liquid
+  wait(3s)
+  expect sight(tab, 70, 66) == :glove and sight(tab, 77, 64) == :liquid
+}
+
+test "a second finger neither steals the hand nor lifts it, and an interruption does lift it" {
+  tab = open_blank_tab()
+  tab.add_touch_screen()
+  tab.visit("/")
+  tab.set_frame_rate(30)
+  scale = pixels_per_unit(tab)
+  tab.finger_down(canvas(), 40.0 * scale, 66.0 * scale)
+  tab.finger_down(canvas(), 100.0 * scale, 66.0 * scale, finger: 2)
+  tab.finger_move(canvas(), 90.0 * scale, 66.0 * scale, finger: 2)
+  tab.finger_up(finger: 2)
+  wait(1s)
+  expect sight(tab, 40, 58) == :sunken_glove and sight(tab, 90, 58) == :liquid
+
+  tab.cancel_touch()
+  wait(100ms)
+  expect sight(tab, 40, 58) == :glove
+}
+
+test "letting go outside the picture lifts the hand" {
+  tab = open_tray()
+  press(tab, 40, 30)
+  point(tab, 40, -4)
+  tab.pointer_up()
+  wait(500ms)
+  point(tab, 100, 66)
+  wait(100ms)
+  expect sight(tab, 100, 58) == :glove
 }

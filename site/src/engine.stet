@@ -1,27 +1,37 @@
 // The heavy work, which runs as Wasm. The paste stays in here, and the page gets a Frame to draw.
-import ./physics/body { Body }
 import ./physics/dish { Dish }
 import ./physics/paste { Paste }
 import ./physics/vector { Vector }
 import ./picture/field { Field }
 import ./picture/lighting
 import ./picture/outline
+import ./play/hand { Hand, Pose }
+import ./play/tray { Command, Tray }
 
-pub unique type Engine { paste: Paste }
+pub unique type Engine { tray: Tray }
 
 // The paste as a small picture of the whole scene, and the shape to cut out of it.
 pub data Surface { pixels: List<u8>, width: Int, height: Int, outline: List<List<Vector>> }
 
-pub data Frame { surface: Surface }
+pub data HandSight { pose: Pose, position: Vector, aim: Vector }
 
-export fn start(dish: Dish) -> Engine { Engine { paste: Paste(dish) } }
+pub data Frame { surface: Surface, hand: HandSight? }
 
-export fn advance(edit engine: Engine, ticks: Int) {
-  var bodies = List<Body>()
-  for _ in 0..ticks { engine.paste.tick(edit bodies) }
+export fn start(dish: Dish) -> Engine { Engine { tray: Tray(dish) } }
+
+export fn advance(edit engine: Engine, commands: [Command], ticks: Int, pointer: Vector) {
+  for command in commands { engine.tray.obey(command) }
+  engine.tray.advance(ticks, pointer)
 }
 
-export fn frame(engine: Engine) -> Frame { Frame { surface: surface_of(engine.paste) } }
+export fn frame(engine: Engine) -> Frame {
+  tray = engine.tray
+  Frame { surface: surface_of(tray.paste), hand: tray.hand.map(sight_of) }
+}
+
+fn sight_of(hand: Hand) -> HandSight {
+  HandSight { pose: hand.pose, position: hand.body.position, aim: hand.aim }
+}
 
 fn surface_of(paste: Paste) -> Surface {
   field = Field(paste)

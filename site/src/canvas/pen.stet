@@ -29,3 +29,12 @@ pub fn downward_fade(pen: Pen, top: F64, bottom: F64, colors: [Str]) -> CanvasGr
   for i, color in colors { fade.add_color_stop(F64(i) / F64(colors.size - 1), color) }
   fade
 }
+
+// Runs `draw` with the origin moved to a place, and turned by an angle.
+pub fn draw_at(pen: Pen, place: Vector, angle: F64, draw: fn()) {
+  pen.save()
+  pen.translate(place.x, place.y)
+  pen.rotate(angle)
+  draw()
+  pen.restore()
+}

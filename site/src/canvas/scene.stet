@@ -1,33 +1,49 @@
 // Draws a whole frame, from back to front.
 import browser
-import ../engine { Frame, Surface }
+import ../engine { Frame, HandSight, Surface }
 import ../physics/dish { Dish, scene_height, table_y }
+import ../physics/vector { Vector }
+import ../play/tray { Tool }
+import ./glove
 import ./kitchen
-import ./pen { Pen, add_line, downward_fade }
+import ./pen { Pen, add_line, draw_at, fill_disc, stroke_with }
 
 // A finer canvas than this costs more time than it's worth.
 const most_pixels_across = 2000
 
 // The canvas on the page, and a small one from which the paste's pixels are stretched over it.
-pub type Easel { pen: Pen, swatch: OffscreenCanvasRenderingContext2D }
+pub type Easel { pen: Pen, swatch: OffscreenCanvasRenderingContext2D, dish: Dish }
 
-pub fn Easel.of(canvas: HTMLCanvasElement) -> Easel? {
-  Easel { pen: try canvas.get_context("2d"), swatch: try OffscreenCanvas(1, 1).get_context("2d") }
+pub fn Easel.of(canvas: HTMLCanvasElement, dish: Dish) -> Easel? {
+  pen = try canvas.get_context("2d")
+  swatch = try OffscreenCanvas(1, 1).get_context("2d")
+  Easel { pen, swatch, dish }
 }
 
-pub fn Easel.draw(self, frame: Frame, dish: Dish) {
-  @fit(dish)
-  kitchen.draw_backdrop(@pen, dish)
-  @draw_surface(frame.surface, dish)
-  kitchen.draw_glass(@pen, dish)
+pub fn Easel.draw(self, frame: Frame, tool: Tool, pointer: Vector) {
+  @fit()
+  @load_swatch(frame.surface)
+  kitchen.draw_backdrop(@pen, @dish)
+  @draw_paste(frame.surface, 1.0)
+  if frame.hand is some(hand) {
+    draw_hand(@pen, hand)
+
+    // A second, thinner coat veils whatever is under the surface.
+    @draw_paste(frame.surface, 0.55)
+  }
+
+  kitchen.draw_glass(@pen, @dish)
+  if frame.hand is none {
+    draw_at(@pen, pointer, 0.0, () => draw_waiting_tool(@pen, tool))
+  }
 }
 
 // Matches the canvas to the screen's pixels, and scales the pen to the scene's units.
-fn Easel.fit(self, dish: Dish) {
+fn Easel.fit(self) {
   canvas = @pen.canvas
-  width =
-    (F64(canvas.client_width) * window.device_pixel_ratio).to_int_clamped(1, most_pixels_across)
-  scale = F64(width) / dish.scene_width()
+  screen_pixels = F64(canvas.client_width) * window.device_pixel_ratio
+  width = screen_pixels.to_int_clamped(1, most_pixels_across)
+  scale = F64(width) / @dish.scene_width()
   height = (scene_height * scale).to_int_clamped(1, 2 * most_pixels_across)
   if canvas.width != width or canvas.height != height {
     canvas.width = width
@@ -39,22 +55,48 @@ fn Easel.fit(self, dish: Dish) {
   @pen.line_join = :round
 }
 
-fn Easel.draw_surface(self, surface: Surface, dish: Dish) {
+fn Easel.load_swatch(self, surface: Surface) {
   if @swatch.canvas.width != surface.width {
     @swatch.canvas.width = surface.width
     @swatch.canvas.height = surface.height
   }
 
   @swatch.put_image_data(ImageData(Uint8ClampedArray(surface.pixels), surface.width), 0, 0)
+}
+
+fn Easel.draw_paste(self, surface: Surface, opacity: F64) {
   pen = @pen
   pen.save()
+  pen.global_alpha = opacity
   pen.begin_path()
   for points in surface.outline { add_line(pen, points) }
   pen.clip()
-  pen.draw_image(@swatch.canvas, 0, 0, dish.scene_width(), scene_height)
-
-  // Less light reaches the bottom of the dish.
-  pen.fill_style = downward_fade(pen, 52.0, table_y, ["rgb(8 50 70 / 0)", "rgb(8 50 70 / 0.28)"])
-  pen.fill_rect(0, 52, dish.scene_width(), scene_height)
+  pen.draw_image(@swatch.canvas, 0, 0, @dish.scene_width(), scene_height)
   pen.restore()
+}
+
+fn draw_hand(pen: Pen, hand: HandSight) {
+  draw_at(pen, hand.position, 0.0, () => match hand.pose {
+    :finger => glove.draw_pointing(pen)
+  })
+
+  if not hand.aim.is_within(6.0, hand.position) { draw_tether(pen, hand) }
+}
+
+// When the paste holds a hand back, this shows where the pointer has got to.
+fn draw_tether(pen: Pen, hand: HandSight) {
+  pen.begin_path()
+  add_line(pen, [hand.aim, hand.position])
+  pen.set_line_dash([0.01, 1.3])
+  stroke_with(pen, "white", 0.5)
+  pen.set_line_dash(List<F64>())
+  pen.fill_style = "white"
+  fill_disc(pen, hand.aim, 1.0)
+}
+
+// A tool that isn't in use hovers in front of the glass.
+fn draw_waiting_tool(pen: Pen, tool: Tool) {
+  match tool {
+    :finger => glove.draw_pointing(pen)
+  }
 }

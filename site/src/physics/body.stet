@@ -13,7 +13,7 @@ const top_easing_speed = 25.0
 
 pub data Body {
   position: Vector,
-  velocity: Vector = Vector {}, 
+  velocity: Vector = Vector {},
   radius: F64,
   mass: F64,
 

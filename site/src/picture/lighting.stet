@@ -6,7 +6,7 @@ data Color { r: F64, g: F64, b: F64 }
 Color is vector
 
 const mint = Color { r: 0.36, g: 0.8, b: 0.6 }
-const chalk = Color { r: 0.97, g: 0.96, b: 0.9 }
+const chalk = Color { r: 1.08, g: 1.05, b: 0.96 }
 
 // The paste's edge is rounded off over about twice this many samples.
 const bevel = 2
@@ -19,7 +19,10 @@ pub fn shade(field: Field) -> List<u8> {
     if sample.density <= 0.0 { continue }
     slope_x = heights[min(i + 1, heights.size - 1)] - heights[max(i - 1, 0)]
     slope_y = heights[min(i + field.width, heights.size - 1)] - heights[max(i - field.width, 0)]
-    color = lit(sample * (1.0 / sample.density), slope_x * 4.0, slope_y * 4.0)
+
+    // Less light reaches the bottom of the dish.
+    daylight = min(1.0, 1.38 - 0.6 * F64(i) / F64(heights.size))
+    color = lit(sample * (1.0 / sample.density), slope_x * 4.0, slope_y * 4.0) * daylight
     pixels[i * 4] = to_byte(color.r)
     pixels[i * 4 + 1] = to_byte(color.g)
     pixels[i * 4 + 2] = to_byte(color.b)
@@ -35,8 +38,8 @@ fn lit(sample: Sample, slope_x: F64, slope_y: F64) -> Color {
   diffuse = (0.3 * slope_x + 0.6 * slope_y + 0.74) * facing
   glint = max(0.0, (0.2 * slope_x + 0.55 * slope_y + 0.81) * facing - 0.93) / 0.07
   dryness = sample.hardness
-  body = mint + (chalk - mint) * (0.85 * dryness)
-  texture = sample.grit * (0.012 + 0.07 * dryness)
+  body = mint + (chalk - mint) * (0.92 * dryness)
+  texture = sample.grit * (0.012 + 0.035 * dryness)
   body * (0.62 + 0.48 * diffuse + texture) + glint * glint * 0.6 * (1.0 - dryness)
 }
 

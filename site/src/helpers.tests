@@ -1,0 +1,44 @@
+// Steps for the page's tests. Places are in the scene's units. On a wide screen the scene is 147
+// across, the surface is near y = 51, and the floor is at y = 74.4.
+import test_tabs { BrowserTab, TestColor, css, open_tab, wait }
+
+pub fn canvas() -> Text { css("canvas") }
+
+// Half the frames give the same ticks, and are quicker to test.
+pub fn open_tray() -> BrowserTab {
+  tab = open_tab("/")
+  tab.set_frame_rate(30)
+  wait(200ms)
+  tab
+}
+
+pub fn pixels_per_unit(tab: BrowserTab) -> F64 { tab.bounding_box(canvas()).height / 84.0 }
+
+pub fn point(tab: BrowserTab, x: F64, y: F64) {
+  scale = pixels_per_unit(tab)
+  tab.point_at(canvas(), x * scale, y * scale)
+}
+
+pub fn press(tab: BrowserTab, x: F64, y: F64) {
+  point(tab, x, y)
+  tab.pointer_down()
+}
+
+pub fn color(tab: BrowserTab, x: F64, y: F64) -> TestColor {
+  scale = pixels_per_unit(tab)
+  tab.color_at(canvas(), x * scale, y * scale)
+}
+
+pub type Sight = liquid | solid | glove | sunken_glove | wall | other(TestColor)
+
+// What someone would take the color at this place to be.
+pub fn sight(tab: BrowserTab, x: F64, y: F64) -> Sight {
+  seen = color(tab, x, y)
+  TestColor { r, g, b, .. } = seen
+  if r > 235 and g > 165 and b < 90 { return :glove }
+  if r > 135 and g > 165 and b < 125 { return :sunken_glove }
+  if r > 160 and g > 180 and b > 160 { return :solid }
+  if r < 115 and g > 150 and g > b { return :liquid }
+  if g < 115 and b > g and b > r { return :wall }
+  :other(seen)
+}

@@ -1,0 +1,34 @@
+// The canvas, and the loop that keeps it moving.
+import browser
+import ./canvas/scene { Easel }
+import ./controls
+import ./engine
+import ./pacing { Pacer }
+import ./physics/dish { scene_height }
+
+fn animate(canvas: HTMLCanvasElement) {
+  easel = Easel.of(canvas, controls.dish) else return
+  var running = engine.start(controls.dish), pacer = Pacer()
+  var last_frame = await Window.next_frame()
+  loop {
+    now = await Window.next_frame()
+    ticks = pacer.ticks_for(now - last_frame)
+    last_frame = now
+    engine.advance(edit running, controls.take_commands(), ticks, controls.pointer)
+    easel.draw(engine.frame(running), controls.tool, controls.pointer)
+  }
+}
+
+pub view Stage() {
+  <div class="stage" style.--shape="{controls.dish.scene_width() / scene_height}">
+    <canvas
+      role="img"
+      aria-label="The tray of paste"
+      on.mount={await animate(element)}
+      on.pointerdown={controls.pointer_down(event)}
+      on.pointermove={controls.pointer_move(event)}
+      on.pointerup={controls.pointer_up(event)}
+      on.pointercancel={controls.pointer_up(event)}
+    ></canvas>
+  </div>
+}
