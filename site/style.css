@@ -47,3 +47,13 @@ canvas {
   user-select: none;
   -webkit-user-select: none;
 }
+
+button { border: 1px solid var(--line); background: var(--panel); color: var(--chalk) }
+button:hover:enabled { border-color: var(--mist) }
+
+.tools { display: flex; justify-content: center; gap: 0.5rem; width: 100% }
+.tools button { flex: 0 1 8rem; min-width: 0; height: 3rem; font-size: 1rem }
+.tools svg { flex: none; width: 1.35rem; height: 1.35rem }
+.tools [aria-pressed="true"] { border-color: var(--rubber); background: var(--rubber); color: var(--night) }
+
+.hint { margin: 0; color: var(--mist); font-size: 1rem; text-align: center }

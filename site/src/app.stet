@@ -1,5 +1,6 @@
 // A tray of cornstarch paste to poke, punch, scoop and roll.
 import site
+import ./toolbar { Toolbar }
 import ./stage { Stage }
 
 const config = site.Config { base: "./", wasm: ["site/src/engine"] }
@@ -10,6 +11,6 @@ view Page() {
       <h1>"A Tray of Cornstarch"</h1>
       <p>"Solid under a quick hand. Liquid the moment you stop."</p>
     </header>
-    <div class="play"><Stage/></div>
+    <div class="play"><Stage/><Toolbar/></div>
   </main>
 }

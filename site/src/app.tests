@@ -52,3 +52,14 @@ test "letting go outside the picture lifts the hand" {
   wait(100ms)
   expect sight(tab, 100, 58) == :glove
 }
+
+test "one click with the fist throws a whole punch" {
+  tab = open_tray()
+  tab.click("Punch")
+  expect tab.attribute("Punch", "aria-pressed") == "true"
+  expect tab.attribute("Finger", "aria-pressed") == "false"
+  press(tab, 70, 20)
+  tab.pointer_up()
+  wait(300ms)
+  expect [62.0, 66.0, 70.0, 74.0, 78.0].count(x => sight(tab, x, 67) == :solid) >= 3
+}

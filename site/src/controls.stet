@@ -16,6 +16,11 @@ var commands = List<Command>()
 
 pub fn take_commands() -> List<Command> { replace(edit @commands, []) }
 
+pub fn choose(choice: Tool) {
+  if choice != @tool { let_go() }
+  @tool = choice
+}
+
 pub fn pointer_down(event: PointerEvent) {
   if event.button != 0 or @holder is not none { return }
   @holder = event.id

@@ -28,6 +28,17 @@ pub fn draw_pointing(pen: Pen) {
   draw_glove(pen, fingers, rod(2.6, -22, 8, -22, 10))
 }
 
+pub fn draw_fist(pen: Pen) {
+  fingers = [
+    rod(5.6, -3, 5.4, 3, 3.8),
+    rod(2, -3, 2, 4.7, 4.2),
+    rod(-1.8, -3, -1.8, 4.9, 4.2),
+    rod(-5.4, -3, -5.2, 3.4, 4.2),
+    rod(-6, -6, -8.4, -0.8, 4.2),
+  ]
+  draw_glove(pen, fingers, rod(-2.6, -4.6, 2.6, -4.6, 10))
+}
+
 fn draw_glove(pen: Pen, fingers: [Rod], back: Rod) {
   Vector { x, y } = (back.from + back.to) / 2.0 - Vector(0.0, back.width / 2.0)
   draw_rod(pen, back, seam, back.width + 0.5, Vector {})

@@ -78,6 +78,7 @@ fn Easel.draw_paste(self, surface: Surface, opacity: F64) {
 fn draw_hand(pen: Pen, hand: HandSight) {
   draw_at(pen, hand.position, 0.0, () => match hand.pose {
     :finger => glove.draw_pointing(pen)
+    :fist => glove.draw_fist(pen)
   })
 
   if not hand.aim.is_within(6.0, hand.position) { draw_tether(pen, hand) }
@@ -98,5 +99,6 @@ fn draw_tether(pen: Pen, hand: HandSight) {
 fn draw_waiting_tool(pen: Pen, tool: Tool) {
   match tool {
     :finger => glove.draw_pointing(pen)
+    :fist => glove.draw_fist(pen)
   }
 }

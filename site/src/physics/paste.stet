@@ -99,3 +99,11 @@ fn respond(edit hardnesses: [Hardness], stresses: [Stress]) {
 }
 
 pub fn Paste.solid_count(self) -> Int { @hardnesses.count(hardness.is_solid) }
+
+// How high the paste stands around x, going by how much is there, so that a stray drop doesn't
+// count.
+pub fn Paste.surface_y(self, x: F64) -> F64 {
+  middle = @dish.nearest_place_inside(Vector(x, 0.0), 5.0).x
+  in_column = @grains.count(grain => (grain.position.x - middle).abs() < 5.0)
+  floor_y - F64(in_column) / 10.0 * row_height
+}

@@ -7,6 +7,7 @@ import ../physics/vector { Vector }
 // `strength` is the greatest impulse that the arm gives in one tick.
 pub table Pose | radius: F64 | mass: F64 | strength: F64 {
   finger       | 3.0         | 60.0      | 1400.0
+  fist         | 7.0         | 220.0     | 2400.0
 }
 
 // This is slow enough that the paste flows round a hand.
@@ -23,6 +24,14 @@ const ticks_to_enter = 20
 // A hand that has touched no paste for this long is out of it.
 const ticks_to_come_free = 24
 
+// A punch starts this far above the paste, and drives on for this long whatever the pointer does.
+const punch_height = 22.0
+const punch_speed = 210.0
+const punch_ticks = 20
+
+// Even the briefest click lasts this long, so that it does something.
+const least_ticks = 40
+
 pub type Hand {
   pub readonly pose: Pose,
   pub body: Body,
@@ -32,29 +41,41 @@ pub type Hand {
   pub readonly pace: F64 = 0.0,
 
   age: Int = 0,
-  ticks_clear: Int = 0,
+  ticks_clear: Int = ticks_to_come_free,
+  is_held: Bool = true,
 }
 
 pub fn Hand.new(pose: Pose, aim: Vector, dish: Dish) -> Hand {
   position = dish.nearest_place_inside(aim, pose.radius + glass_clearance)
-  Hand {
-    pose,
-    aim,
-    body: Body { position, radius: 0.0, mass: pose.mass },
-    ticks_clear: ticks_to_come_free,
-  }
+  Hand { pose, aim, body: Body { position, radius: 0.0, mass: pose.mass } }
 }
 
+// A fist that's already on its way down to paste whose top is at `surface_y`.
+pub fn Hand.punching(aim: Vector, surface_y: F64, dish: Dish) -> Hand {
+  var hand = Hand(:fist, Vector(aim.x, surface_y - punch_height), dish)
+  hand.aim = aim
+  hand.body.radius = hand.pose.radius
+  hand.body.velocity = Vector(0.0, punch_speed)
+  hand
+}
+
+pub fn Hand.release(edit self) { @is_held = false }
+pub fn Hand.is_gone(self) -> Bool { not @is_held and @age >= least_ticks }
+
 // Takes one tick's push toward the pointer.
-pub fn Hand.steer(edit self, aim: Vector, dish: Dish) {
+pub fn Hand.steer(edit self, pointer: Vector, dish: Dish) {
+  aim = if @is_held { pointer } else { @aim }
   @pace += ((aim - @aim).length() / tick_seconds - @pace) * 0.1
   @aim = aim
   @age += 1
   @ticks_clear = if @body.contacts > 0 { 0 } else { @ticks_clear + 1 }
-  @body.radius = @pose.radius * min(1.0, F64(@age) / F64(ticks_to_enter))
+  @body.radius = min(@pose.radius, @body.radius + @pose.radius / F64(ticks_to_enter))
+  if @pose == :fist and @age <= punch_ticks {
+    return @push_toward(Vector(0.0, punch_speed), top_speed)
+  }
 
   target = dish.nearest_place_inside(aim, @pose.radius + glass_clearance)
-  @push_toward(((target - @body.position) * 18.0).limited_to(@urgency()))
+  @push_toward((target - @body.position) * 18.0, @urgency())
 }
 
 // The speed that the arm is trying for. When the pointer stops, a hand that's stuck behind it eases
@@ -64,8 +85,8 @@ fn Hand.urgency(self) -> F64 {
   (@pace * 1.3).clamp(gentle_speed, top_speed)
 }
 
-fn Hand.push_toward(edit self, velocity: Vector) {
-  effort = min(1.0, @urgency() / full_effort_speed)
-  change = (velocity - @body.velocity) * 0.9
+fn Hand.push_toward(edit self, velocity: Vector, urgency: F64) {
+  effort = min(1.0, urgency / full_effort_speed)
+  change = (velocity.limited_to(urgency) - @body.velocity) * 0.9
   @body.velocity += change.limited_to(effort * @pose.strength / @pose.mass)
 }

@@ -39,3 +39,23 @@ test "a hand stays over the dish, wherever the pointer goes" {
   player.drag(500.0, 20.0, 1.0)
   expect player.hand_position().is_within(0.01, Vector(66.0, 20.0))
 }
+
+test "a punch lands wherever it was aimed from, and the paste stops it near the surface" {
+  var player = Player.pressing(:fist, each(2.0, 41.0), each(5.0, 70.0))
+  player.tray.obey(:release)
+  var deepest = 0.0, most_solid = 0
+  while player.tray.hand is not none {
+    deepest = max(deepest, player.hand_position().y)
+    most_solid = max(most_solid, player.tray.paste.solid_count())
+    player.wait(0.01)
+  }
+
+  expect 46.0 < deepest < 56.0
+  expect most_solid > 400
+}
+
+test "a fist that's left resting where it struck sinks in" {
+  var player = Player.pressing(:fist, 41.0, 62.0)
+  player.wait(5.0)
+  expect player.hand_position().y > 61.0 and player.is_all_liquid()
+}

@@ -5,7 +5,7 @@ import ../physics/paste { Paste }
 import ../physics/vector { Vector }
 import ./hand { Hand }
 
-pub type Tool = finger
+pub type Tool = finger | fist
 
 pub type Command = press(tool: Tool, at: Vector) | release
 
@@ -21,13 +21,14 @@ pub fn Tray.obey(edit self, command: Command) {
 
   match command {
     :press(tool, at) => @press(tool, at)
-    :release => @hand = none
+    :release => if edit @hand is some(hand) { hand.release() }
   }
 }
 
 fn Tray.press(edit self, tool: Tool, at: Vector) {
   match tool {
     :finger => @hand = Hand(:finger, at, @paste.dish)
+    :fist => @hand = Hand.punching(at, @paste.surface_y(at.x), @paste.dish)
   }
 }
 
@@ -52,4 +53,5 @@ fn Tray.tick(edit self, pointer: Vector) {
 
   @paste.tick(edit bodies)
   if edit @hand is some(hand) { hand.body = bodies[0] }
+  if @hand?.is_gone() == true { @hand = none }
 }

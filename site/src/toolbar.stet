@@ -1,0 +1,31 @@
+// The row of tools under the picture, and a line on how to use the one that's chosen.
+import icons { Icon }
+import ./controls
+import ./play/tray { Tool }
+
+table label(tool: Tool) -> Str {
+  :finger => "Finger"
+  :fist   => "Punch"
+}
+
+table icon(tool: Tool) -> icons.Drawing {
+  :finger => icons.pointer
+  :fist   => icons.hand_fist
+}
+
+table hint(tool: Tool) -> Str {
+  :finger => "Press and drag. Go slowly to sink in, or quickly to hit a wall."
+  :fist   => "Click to punch. Keep holding, low in the dish, and your fist sinks."
+}
+
+pub view Toolbar() {
+  <div class="tools" role="group" aria-label="Tools">
+    for tool in Tool.all {
+      <button aria-pressed={tool == controls.tool} on.click={controls.choose(tool)}>
+        <Icon name={icon(tool)}/>
+        {label(tool)}
+      </button>
+    }
+  </div>
+  <p class="hint" aria-live="polite">{hint(controls.tool)}</p>
+}
