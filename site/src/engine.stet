@@ -2,6 +2,7 @@
 import ./physics/dish { Dish }
 import ./physics/paste { Paste }
 import ./physics/vector { Vector }
+import ./picture/details { Split }
 import ./picture/field { Field }
 import ./picture/lighting
 import ./picture/outline
@@ -10,10 +11,16 @@ import ./play/tray { Command, Tray }
 
 pub unique type Engine { tray: Tray }
 
-// The paste as a small picture of the whole scene, and the shape to cut out of it.
-pub data Surface { pixels: List<u8>, width: Int, height: Int, outline: List<List<Vector>> }
+// The paste as a small picture of the whole scene, the shape to cut out of it, and its marks.
+pub data Surface {
+  pixels: List<u8>,
+  width: Int,
+  height: Int,
+  outline: List<List<Vector>>,
+  splits: List<Split>,
+}
 
-pub data HandSight { pose: Pose, position: Vector, aim: Vector }
+pub data HandSight { pose: Pose, position: Vector, aim: Vector, is_held_back: Bool }
 
 pub data Frame { surface: Surface, hand: HandSight? }
 
@@ -30,7 +37,12 @@ export fn frame(engine: Engine) -> Frame {
 }
 
 fn sight_of(hand: Hand) -> HandSight {
-  HandSight { pose: hand.pose, position: hand.body.position, aim: hand.aim }
+  HandSight {
+    pose: hand.pose,
+    position: hand.body.position,
+    aim: hand.aim,
+    is_held_back: hand.is_held_back(),
+  }
 }
 
 fn surface_of(paste: Paste) -> Surface {
@@ -40,5 +52,6 @@ fn surface_of(paste: Paste) -> Surface {
     width: field.width,
     height: field.height,
     outline: outline.trace_loops(field),
+    splits: details.splits(paste),
   }
 }

@@ -1,7 +1,9 @@
 // Draws the tiled wall, the table and the glass dish.
 import browser
-import math { tau }
-import ../physics/dish { Dish, corner_radius, glass_thickness, rim_y, scene_height, table_y }
+import math { pi }
+import ../physics/dish {
+  Dish, corner_radius, floor_y, glass_thickness, rim_y, scene_height, table_y,
+}
 import ../physics/vector { Vector }
 import ./pen { Pen, add_line, downward_fade, stroke_with }
 
@@ -11,9 +13,8 @@ const tile_height = 9.5
 pub fn draw_backdrop(pen: Pen, dish: Dish) {
   draw_wall(pen, dish)
   draw_table(pen, dish)
-  trace_glass(pen, dish, 0.0)
   pen.fill_style = "rgb(190 225 255 / 0.09)"
-  pen.fill()
+  pen.fill_rect(dish.left(), rim_y, dish.inner_width, table_y - rim_y)
 }
 
 fn draw_wall(pen: Pen, dish: Dish) {
@@ -54,17 +55,16 @@ fn draw_table(pen: Pen, dish: Dish) {
 
   pen.fill_style = "rgb(40 20 5 / 0.3)"
   pen.begin_path()
-  pen.ellipse(dish.middle(), table_y, dish.middle() - dish.left(), 1.3, 0, 0, tau / 2.0)
+  pen.ellipse(dish.middle(), table_y, dish.middle() - dish.left(), 1.3, 0, 0, pi)
   pen.fill()
 }
 
 // The glass goes over everything that's in it.
 pub fn draw_glass(pen: Pen, dish: Dish) {
-  trace_glass(pen, dish, 0.0)
-  stroke_with(pen, "rgb(168 200 226 / 0.9)", glass_thickness)
-  stroke_with(pen, "rgb(70 104 150 / 0.6)", glass_thickness - 0.55)
-  trace_glass(pen, dish, 0.25)
-  stroke_with(pen, "rgb(255 255 255 / 0.45)", 0.2)
+  trace_glass(pen, dish)
+  pen.fill_style = "rgb(112 150 190 / 0.8)"
+  pen.fill()
+  stroke_with(pen, "rgb(205 230 250 / 0.9)", 0.25)
 
   pen.begin_path()
   add_line(pen, [Vector(dish.left(), rim_y - 0.3), Vector(dish.right(), rim_y - 0.3)])
@@ -78,13 +78,15 @@ pub fn draw_glass(pen: Pen, dish: Dish) {
   }
 }
 
-// Traces the middle of the glass from rim to rim, or a line that's `outset` outside that.
-fn trace_glass(pen: Pen, dish: Dish, outset: F64) {
-  out = glass_thickness / 2.0 + outset
-  (left, right, bottom) = (dish.left() - out, dish.right() + out, table_y - glass_thickness + out)
+// Traces the glass as it would look if it were sawn through.
+fn trace_glass(pen: Pen, dish: Dish) {
+  (left, right, lip) = (dish.left(), dish.right(), glass_thickness / 2.0)
   pen.begin_path()
-  pen.move_to(left, rim_y)
-  pen.arc_to(left, bottom, right, bottom, corner_radius + outset)
-  pen.arc_to(right, bottom, right, rim_y, corner_radius + outset)
-  pen.line_to(right, rim_y)
+  pen.arc(left - lip, rim_y, lip, pi, 0)
+  pen.arc_to(left, floor_y, right, floor_y, corner_radius - lip)
+  pen.arc_to(right, floor_y, right, rim_y, corner_radius - lip)
+  pen.arc(right + lip, rim_y, lip, pi, 0)
+  pen.arc_to(right + glass_thickness, table_y, left, table_y, 1.5)
+  pen.arc_to(left - glass_thickness, table_y, left - glass_thickness, rim_y, 1.5)
+  pen.close_path()
 }

@@ -6,6 +6,7 @@ import ../physics/vector { Vector }
 import ../play/tray { Tool }
 import ./glove
 import ./kitchen
+import ./marks
 import ./pen { Pen, add_line, draw_at, fill_disc, stroke_with }
 
 // A finer canvas than this costs more time than it's worth.
@@ -72,6 +73,7 @@ fn Easel.draw_paste(self, surface: Surface, opacity: F64) {
   for points in surface.outline { add_line(pen, points) }
   pen.clip()
   pen.draw_image(@swatch.canvas, 0, 0, @dish.scene_width(), scene_height)
+  marks.draw_cracks(pen, surface.splits)
   pen.restore()
 }
 
@@ -81,7 +83,7 @@ fn draw_hand(pen: Pen, hand: HandSight) {
     :fist => glove.draw_fist(pen)
   })
 
-  if not hand.aim.is_within(6.0, hand.position) { draw_tether(pen, hand) }
+  if hand.is_held_back { draw_tether(pen, hand) }
 }
 
 // When the paste holds a hand back, this shows where the pointer has got to.

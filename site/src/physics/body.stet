@@ -9,7 +9,9 @@ const cling = 0.12
 
 // A grain that's inside a body is eased out at this speed for each unit of its depth.
 const easing_rate = 60.0
-const top_easing_speed = 25.0
+
+// A hand reaches in from the front, and so starts with paste inside it, which this doesn't jam.
+const top_easing_speed = 4.5
 
 pub data Body {
   position: Vector,

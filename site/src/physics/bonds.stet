@@ -11,23 +11,32 @@ import ./vector { Vector }
 // A grain that's more crowded than this pushes its neighbors away, and one that's less pulls.
 const restful_crowding = 1.25
 const stiffness = 40.0
-const strongest_suction = 0.5
+const strongest_suction = 1.2
 
 // This keeps grains from landing on top of each other.
-const shell_stiffness = 60.0
+const shell_stiffness = 120.0
 const shell_closeness = 0.52
 
 // How firmly a bond resists, and how quickly it stops ringing. Much more of either is unstable.
 const grip = 0.75
 const damping = 0.15
 
+const tensile_strength = 350.0
+const slack_closeness = 0.62
+
 // The share of a bond's load that leaks away in one step.
 const liquid_leak = 0.18
 const solid_leak = 0.004
 
+// Liquid that bears almost no load is runnier still, so small lumps level out.
+const idle_leak = 0.8
+
 pub data Bond {
   a: u16,
   b: u16,
+
+  // A bond across a crack can still push, but can't pull.
+  is_broken: Bool = false,
 
   // The impulse with which it draws its grains together in each step, or parts them if negative.
   load: F64 = 0.0,
@@ -54,16 +63,21 @@ pub fn relink(earlier: [Bond], grains: [Grain], hardnesses: [Hardness]) -> List<
     grid.each_near(grain.position, b => {
       if b <= a { return }
       bond = known.first_where(bond => bond.b == b) else Bond { a: u16(a), b: u16(b) }
-      bonds.push(Bond { ..bond, memory: memory_between(hardnesses[a], hardnesses[b]) })
+      is_broken = bond.is_broken and stays_broken(hardnesses[a], hardnesses[b])
+      bonds.push(Bond { ..bond, is_broken, memory: bond.memory_at(hardnesses[a], hardnesses[b]) })
     })
   }
 
   bonds
 }
 
-fn memory_between(a: Hardness, b: Hardness) -> F64 {
+// A crack heals once either side is soft enough to flow into it.
+pub fn stays_broken(a: Hardness, b: Hardness) -> Bool { min(a, b) >= 300 }
+
+fn Bond.memory_at(self, a: Hardness, b: Hardness) -> F64 {
   softness = 1.0 - (hardness.fraction(a) + hardness.fraction(b)) / 2.0
-  1.0 - solid_leak - liquid_leak * softness * softness * softness
+  leak = liquid_leak + idle_leak / (1.0 + 5.0 * @load * @load)
+  1.0 - solid_leak - leak * softness * softness * softness
 }
 
 // Takes one step's forces, and changes the grains' velocities by them.
@@ -99,11 +113,25 @@ inline fn Bond.pressure(self, crowding: F64) -> F64 {
 inline fn Bond.resist(edit self, crowding: F64) -> F64 {
   // A crowded grain has more bonds, which would shake it apart if each didn't grip less.
   strain = @parting_speed * @closeness * grip / at_least(restful_crowding, crowding)
-  @load = @load * @memory + strain
+  @load = at_most(@strongest_pull(), @load * @memory + strain)
   @load + strain * damping
 }
 
-// `max` also looks for NaN, which makes the whole simulation a tenth slower.
+// A bond lets up as its grains come close. Otherwise it would pull them through each other, again
+// and again, and the paste would boil.
+inline fn Bond.strongest_pull(self) -> F64 {
+  if @is_broken {
+    0.0
+  } else {
+    at_least(0.0, slack_closeness - @closeness) * tensile_strength
+  }
+}
+
+// `max` and `min` also look for NaN, which makes the whole simulation a tenth slower.
 fn at_least(least: F64, x: F64) -> F64 {
   if x > least { x } else { least }
+}
+
+fn at_most(most: F64, x: F64) -> F64 {
+  if x < most { x } else { most }
 }

@@ -30,7 +30,7 @@ pub fn Dish.right(self) -> F64 { @scene_width() - margin }
 
 // Whether a point is in the dish or above it.
 pub fn Dish.is_under(self, point: Vector) -> Bool {
-  (point.x - @middle()).abs() < @half_width() and (point.y < rim_y or @depth_inside(point) > 0.0)
+  (point.x - @middle()).abs() < @half_width() and (point.y < rim_y or @is_inside_glass(point))
 }
 
 // The nearest place to `point` where a grain is clear of the glass and the table, and within the
@@ -65,13 +65,14 @@ fn Dish.nearest_core(self, point: Vector) -> Vector {
   Vector(x, min(point.y, table_y - glass_thickness / 2.0 - corner_radius))
 }
 
-fn Dish.depth_inside(self, point: Vector) -> F64 {
-  corner_radius - (point - @nearest_core(point)).length()
+fn Dish.is_inside_glass(self, point: Vector) -> Bool {
+  point.is_within(corner_radius, @nearest_core(point))
 }
 
 fn Dish.nearest_glass(self, point: Vector) -> Vector {
-  if point.y < rim_y {
-    return Vector(@middle() + @half_width().copysign(point.x - @middle()), rim_y)
+  // From outside the corners are square, since spilled paste would wedge itself under round ones.
+  if point.y < rim_y or not @is_inside_glass(point) {
+    return Vector(@middle() + @half_width().copysign(point.x - @middle()), max(point.y, rim_y))
   }
 
   core = @nearest_core(point)

@@ -11,6 +11,7 @@ test "a grain that touches nothing is left where it is" {
 test "a grain in the glass comes out on the nearer side" {
   expect is_at(freed(10.5, 50.0), 11.5, 50.0)
   expect is_at(freed(9.9, 50.0), 8.9, 50.0)
+  expect is_at(freed(9.5, 75.0), 8.9, 75.0)
   expect is_at(freed(40.0, 74.5), 40.0, 73.9)
   expect is_at(freed(71.8, 37.5), 71.8, 36.7)
 }
@@ -20,7 +21,7 @@ test "a grain can't leave by the table or the sides" {
   expect is_at(freed(99.0, 10.0), 81.5, 10.0)
 }
 
-test "the table under a rounded corner is outside the dish" {
+test "the dish is under what's in it or above it, and not what's beside it" {
   expect Dish.small.is_under(Vector(12.0, 60.0)) and Dish.small.is_under(Vector(12.0, 5.0))
   expect not Dish.small.is_under(Vector(11.0, 75.5)) and not Dish.small.is_under(Vector(5.0, 5.0))
 }

@@ -13,20 +13,24 @@ pub const gravity = 170.0
 // At this speed a step is still too short to carry a grain halfway through the glass.
 const top_speed = 260.0
 
-// The share of its speed along the glass or the table that a grain loses in each step.
-const friction = 0.25
+// A grain flattens this much against a surface, and there loses this share of its speed each step.
+const film = 0.2
+const stickiness = 0.4
 
 // Every grain has a mass of 1, so an impulse is also a change of velocity.
 pub data Grain { position: Vector, velocity: Vector = Vector {}, crowding: F64 = 0.0 }
 
 pub fn Grain.move(edit self, dish: Dish) {
   @velocity = @velocity.limited_to(top_speed)
-  wanted = @position + @velocity * step_seconds
-  @position = dish.nearest_free_place(wanted)
-  if @position != wanted { @slide_along((@position - wanted).direction()) }
+  @position += @velocity * step_seconds
+  way_out = dish.nearest_free_place(@position) - @position
+  if way_out != (Vector {}) { @stick(way_out.direction(), way_out.length() - film) }
   @velocity.y += gravity * step_seconds
 }
 
-fn Grain.slide_along(edit self, normal: Vector) {
-  @velocity = (@velocity - normal * min(0.0, @velocity.dot(normal))) * (1.0 - friction)
+fn Grain.stick(edit self, normal: Vector, depth: F64) {
+  @velocity *= 1.0 - stickiness
+  if depth <= 0.0 { return }
+  @position += normal * depth
+  @velocity -= normal * min(0.0, @velocity.dot(normal))
 }

@@ -2,6 +2,7 @@
 import random
 import ./body { Body }
 import ./bonds { Bond }
+import ./cracks { Cracks }
 import ./dish { Dish, floor_y, grain_radius }
 import ./grain { Grain, steps_per_tick }
 import ./hardness { Hardness, jamming_stress }
@@ -20,6 +21,7 @@ pub type Paste {
   pub readonly hardnesses: List<Hardness>,
 
   pub readonly bonds: List<Bond> = [],
+  pub readonly cracks: Cracks = Cracks(),
 }
   // The number of grains never changes.
   claim @grains.size == grain_count(@dish)
@@ -73,6 +75,7 @@ pub fn Paste.tick(edit self, edit bodies: [Body]) {
   flow(edit @grains, edit @bonds, edit bodies, @dish)
   stress.measure(@bonds, edit @stresses)
   respond(edit @hardnesses, @stresses)
+  @cracks.tick(edit @bonds, @grains, @hardnesses, @stresses)
 }
 
 fn flow(edit grains: [Grain], edit links: [Bond], edit bodies: [Body], dish: Dish) {

@@ -8,9 +8,9 @@ const sideways_push = Bond { a: 0, b: 1, load: -20.0, direction: Vector(1.0, 0.0
 const downward_push = Bond { a: 0, b: 2, load: -20.0, direction: Vector(0.0, 1.0) }
 
 test "a load stresses the two grains that bear it, and no others" {
-  expect stresses_from([sideways_push]) == [150, 150, 0, 0]
+  expect stresses_from([sideways_push]) == [200, 200, 0, 0]
 }
 
-test "an even squeeze is no stress" {
-  expect stresses_from([sideways_push, downward_push]) == [0, 150, 150, 0]
+test "an even squeeze is no stress on the grain in its middle" {
+  expect stresses_from([sideways_push, downward_push]) == [0, 100, 100, 0]
 }

@@ -13,6 +13,10 @@ pub fn Vector.length(self) -> F64 { @dot(self).sqrt() }
 // The vector after a quarter turn, which is clockwise on the screen.
 pub fn Vector.perpendicular(self) -> Vector { Vector(-@y, @x) }
 
+pub fn Vector.turned_by(self, angle: F64) -> Vector {
+  self * angle.cos() + @perpendicular() * angle.sin()
+}
+
 pub fn Vector.is_within(self, distance: F64, of: Vector) -> Bool {
   (self - of).dot(self - of) < distance * distance
 }

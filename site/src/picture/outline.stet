@@ -13,12 +13,26 @@ pub fn trace_loops(field: Field) -> List<List<Vector>> {
       if is_paste(field, x, y)
           and not is_paste(field, x - 1, y)
           and not is_traced[y * field.width + x] {
-        loops.push(follow(field, Crossing { x, y, dx: -1, dy: 0 }, edit is_traced))
+        loops.push(smoothed(follow(field, Crossing { x, y, dx: -1, dy: 0 }, edit is_traced)))
       }
     }
   }
 
   loops
+}
+
+// Irons out the bumps that single grains make. That would shrink a droplet, so those are left
+// alone.
+fn smoothed(points: [Vector]) -> List<Vector> {
+  if points.size < 24 { return points }
+  List.filled_by(points.size, i => {
+    var sum = Vector {}
+    for k, weight in [1.0, 2.0, 3.0, 3.0, 2.0, 1.0] {
+      sum += points[(i + k) % points.size] * weight
+    }
+
+    sum / 12.0
+  })
 }
 
 fn is_paste(field: Field, x: Int, y: Int) -> Bool { field.density(x, y) > edge_density }

@@ -6,8 +6,8 @@ import ../physics/vector { Vector }
 
 // `strength` is the greatest impulse that the arm gives in one tick.
 pub table Pose | radius: F64 | mass: F64 | strength: F64 {
-  finger       | 3.0         | 60.0      | 1400.0
-  fist         | 7.0         | 220.0     | 2400.0
+  finger       | 3.0         | 60.0      | 1350.0
+  fist         | 7.0         | 220.0     | 2200.0
 }
 
 // This is slow enough that the paste flows round a hand.
@@ -17,9 +17,6 @@ const top_speed = 240.0
 
 // A hand stops this far from the glass, or it would go on pinching a film of paste there.
 const glass_clearance = 2.0
-
-// A hand reaches in from the front, so the paste meets it a little at a time.
-const ticks_to_enter = 20
 
 // A hand that has touched no paste for this long is out of it.
 const ticks_to_come_free = 24
@@ -47,20 +44,25 @@ pub type Hand {
 
 pub fn Hand.new(pose: Pose, aim: Vector, dish: Dish) -> Hand {
   position = dish.nearest_place_inside(aim, pose.radius + glass_clearance)
-  Hand { pose, aim, body: Body { position, radius: 0.0, mass: pose.mass } }
+  Hand { pose, aim, body: Body { position, radius: pose.radius, mass: pose.mass } }
 }
 
 // A fist that's already on its way down to paste whose top is at `surface_y`.
 pub fn Hand.punching(aim: Vector, surface_y: F64, dish: Dish) -> Hand {
   var hand = Hand(:fist, Vector(aim.x, surface_y - punch_height), dish)
   hand.aim = aim
-  hand.body.radius = hand.pose.radius
   hand.body.velocity = Vector(0.0, punch_speed)
   hand
 }
 
 pub fn Hand.release(edit self) { @is_held = false }
 pub fn Hand.is_gone(self) -> Bool { not @is_held and @age >= least_ticks }
+
+pub fn Hand.is_held_back(self) -> Bool {
+  @age >= least_ticks
+    and @ticks_clear < ticks_to_come_free
+    and not @aim.is_within(@pose.radius + 3.0, @body.position)
+}
 
 // Takes one tick's push toward the pointer.
 pub fn Hand.steer(edit self, pointer: Vector, dish: Dish) {
@@ -69,7 +71,6 @@ pub fn Hand.steer(edit self, pointer: Vector, dish: Dish) {
   @aim = aim
   @age += 1
   @ticks_clear = if @body.contacts > 0 { 0 } else { @ticks_clear + 1 }
-  @body.radius = min(@pose.radius, @body.radius + @pose.radius / F64(ticks_to_enter))
   if @pose == :fist and @age <= punch_ticks {
     return @push_toward(Vector(0.0, punch_speed), top_speed)
   }

@@ -1,0 +1,16 @@
+// Draws the fine marks on the paste.
+import browser
+import ../physics/vector { Vector }
+import ../picture/details { Split }
+import ./pen { Pen, add_line, stroke_with }
+
+// A pale lip under each dark line makes it read as a gap.
+pub fn draw_cracks(pen: Pen, splits: [Split]) {
+  for (color, shift) in [("#fffef8", Vector(0.14, 0.16)), ("#1f4a48", Vector {})] {
+    for split in splits {
+      pen.begin_path()
+      add_line(pen, [split.from + shift, split.to + shift])
+      stroke_with(pen, color, split.width)
+    }
+  }
+}
