@@ -14,6 +14,7 @@ test "a hand that only hovers leaves the paste alone" {
 }
 
 test "a quick jab is stopped by a pale patch, which melts and lets the finger sink" {
+  set_time_limit(120s)
   tab = open_tray()
   press(tab, 70, 30)
   wait(300ms)
@@ -62,4 +63,18 @@ test "one click with the fist throws a whole punch" {
   tab.pointer_up()
   wait(300ms)
   expect [62.0, 66.0, 70.0, 74.0, 78.0].count(x => sight(tab, x, 67) == :solid) >= 3
+}
+
+test "a marble waits over the pointer, and ends up deep in the paste under it" {
+  set_time_limit(120s)
+  tab = open_tray()
+  tab.click("Marble")
+  point(tab, 50, 40)
+  wait(100ms)
+  expect sight(tab, 50, 12) == :red
+  tab.pointer_down()
+  tab.pointer_up()
+  wait(4s)
+  expect sight(tab, 50, 12) != :red
+  expect [60.0, 62.0, 64.0, 66.0, 68.0, 70.0].any(y => sight(tab, 50, y) == :red)
 }

@@ -7,6 +7,7 @@ import ./picture/field { Field }
 import ./picture/lighting
 import ./picture/outline
 import ./play/hand { Hand, Pose }
+import ./play/marble
 import ./play/tray { Command, Tray }
 
 pub unique type Engine { tray: Tray }
@@ -22,7 +23,14 @@ pub data Surface {
 
 pub data HandSight { pose: Pose, position: Vector, aim: Vector, is_held_back: Bool }
 
-pub data Frame { surface: Surface, hand: HandSight? }
+pub data MarbleSight { position: Vector, angle: F64, hue: Int }
+
+pub data Frame {
+  surface: Surface,
+  hand: HandSight?,
+  marbles: List<MarbleSight>,
+  next_marble_hue: Int,
+}
 
 export fn start(dish: Dish) -> Engine { Engine { tray: Tray(dish) } }
 
@@ -33,7 +41,16 @@ export fn advance(edit engine: Engine, commands: [Command], ticks: Int, pointer:
 
 export fn frame(engine: Engine) -> Frame {
   tray = engine.tray
-  Frame { surface: surface_of(tray.paste), hand: tray.hand.map(sight_of) }
+  Frame {
+    surface: surface_of(tray.paste),
+    hand: tray.hand.map(sight_of),
+    marbles: tray.marbles.map(it => MarbleSight {
+      position: it.body.position,
+      angle: it.angle,
+      hue: it.hue,
+    }),
+    next_marble_hue: marble.hue_of(tray.marbles_dropped),
+  }
 }
 
 fn sight_of(hand: Hand) -> HandSight {

@@ -6,16 +6,19 @@ import ./play/tray { Tool }
 table label(tool: Tool) -> Str {
   :finger => "Finger"
   :fist   => "Punch"
+  :marble => "Marble"
 }
 
 table icon(tool: Tool) -> icons.Drawing {
   :finger => icons.pointer
   :fist   => icons.hand_fist
+  :marble => icons.circle_dot
 }
 
 table hint(tool: Tool) -> Str {
   :finger => "Press and drag. Go slowly to sink in, or quickly to hit a wall."
   :fist   => "Click to punch. Keep holding, low in the dish, and your fist sinks."
+  :marble => "Click to drop a marble. It gets one bounce."
 }
 
 pub view Toolbar() {

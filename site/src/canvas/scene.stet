@@ -3,10 +3,13 @@ import browser
 import ../engine { Frame, HandSight, Surface }
 import ../physics/dish { Dish, scene_height, table_y }
 import ../physics/vector { Vector }
+import ../play/hand { Pose }
+import ../play/marble
 import ../play/tray { Tool }
 import ./glove
 import ./kitchen
 import ./marks
+import ./props
 import ./pen { Pen, add_line, draw_at, fill_disc, stroke_with }
 
 // A finer canvas than this costs more time than it's worth.
@@ -26,16 +29,20 @@ pub fn Easel.draw(self, frame: Frame, tool: Tool, pointer: Vector) {
   @load_swatch(frame.surface)
   kitchen.draw_backdrop(@pen, @dish)
   @draw_paste(frame.surface, 1.0)
-  if frame.hand is some(hand) {
-    draw_hand(@pen, hand)
-
-    // A second, thinner coat veils whatever is under the surface.
-    @draw_paste(frame.surface, 0.55)
+  for it in frame.marbles {
+    draw_at(@pen, it.position, 0.0, () => props.draw_marble(@pen, it.hue, it.angle))
   }
 
+  if frame.hand is some(hand) {
+    draw_at(@pen, hand.position, 0.0, () => draw_hand(@pen, hand.pose))
+  }
+
+  // A second, thinner coat veils whatever is under the surface.
+  if frame.hand is not none or not frame.marbles.is_empty() { @draw_paste(frame.surface, 0.55) }
   kitchen.draw_glass(@pen, @dish)
-  if frame.hand is none {
-    draw_at(@pen, pointer, 0.0, () => draw_waiting_tool(@pen, tool))
+  match frame.hand {
+    some(hand) => if hand.is_held_back { draw_tether(@pen, hand.aim, hand.position) }
+    none => @draw_waiting_tool(tool, pointer, frame)
   }
 }
 
@@ -77,30 +84,33 @@ fn Easel.draw_paste(self, surface: Surface, opacity: F64) {
   pen.restore()
 }
 
-fn draw_hand(pen: Pen, hand: HandSight) {
-  draw_at(pen, hand.position, 0.0, () => match hand.pose {
-    :finger => glove.draw_pointing(pen)
-    :fist => glove.draw_fist(pen)
-  })
-
-  if hand.is_held_back { draw_tether(pen, hand) }
-}
-
-// When the paste holds a hand back, this shows where the pointer has got to.
-fn draw_tether(pen: Pen, hand: HandSight) {
-  pen.begin_path()
-  add_line(pen, [hand.aim, hand.position])
-  pen.set_line_dash([0.01, 1.3])
-  stroke_with(pen, "white", 0.5)
-  pen.set_line_dash(List<F64>())
-  pen.fill_style = "white"
-  fill_disc(pen, hand.aim, 1.0)
-}
-
 // A tool that isn't in use hovers in front of the glass.
-fn draw_waiting_tool(pen: Pen, tool: Tool) {
-  match tool {
+fn Easel.draw_waiting_tool(self, tool: Tool, pointer: Vector, frame: Frame) {
+  pen = @pen
+  place = if tool == :marble { marble.drop_place(pointer, @dish) } else { pointer }
+  if place != pointer { draw_tether(pen, pointer, place) }
+  draw_at(pen, place, 0.0, () => match tool {
+    :finger => draw_hand(pen, :finger)
+    :fist => draw_hand(pen, :fist)
+    :marble => props.draw_marble(pen, frame.next_marble_hue, 0.0)
+  })
+}
+
+fn draw_hand(pen: Pen, pose: Pose) {
+  match pose {
     :finger => glove.draw_pointing(pen)
     :fist => glove.draw_fist(pen)
   }
+}
+
+// Shows where the pointer is, when its tool is somewhere else.
+fn draw_tether(pen: Pen, pointer: Vector, tool_place: Vector) {
+  pen.begin_path()
+  add_line(pen, [pointer, tool_place])
+  pen.set_line_dash([0.01, 1.3])
+  stroke_with(pen, "rgb(255 255 255 / 0.6)", 0.45)
+  pen.set_line_dash(List<F64>())
+  pen.fill_style = "white"
+  fill_disc(pen, pointer, 0.9)
+  stroke_with(pen, "#223052", 0.2)
 }

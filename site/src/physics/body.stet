@@ -51,3 +51,23 @@ pub fn Body.move(edit self, dish: Dish) {
   @velocity += (allowed - wanted) / step_seconds
   @position = allowed
 }
+
+// Keeps bodies from passing through each other.
+pub fn collide(edit bodies: [Body]) {
+  for second in 1..bodies.size {
+    for first in 0..second {
+      impulse = bodies[first].impulse_on(bodies[second])
+      bodies[first].velocity -= impulse / bodies[first].mass
+      bodies[second].velocity += impulse / bodies[second].mass
+    }
+  }
+}
+
+fn Body.impulse_on(self, disc: Body) -> Vector {
+  offset = disc.position - @position
+  overlap = @radius + disc.radius - offset.length()
+  if overlap <= 0.0 { return Vector {} }
+  parting_speed = (disc.velocity - @velocity).dot(offset.direction())
+  shortfall = max(0.0, min(overlap, 0.3) * easing_rate - parting_speed)
+  offset.direction() * (shortfall / (1.0 / @mass + 1.0 / disc.mass))
+}

@@ -81,11 +81,9 @@ pub fn Paste.tick(edit self, edit bodies: [Body]) {
 fn flow(edit grains: [Grain], edit links: [Bond], edit bodies: [Body], dish: Dish) {
   for _ in 0..steps_per_tick {
     bonds.exert(edit links, edit grains)
-    for edit body in bodies {
-      body.touch(edit grains)
-      body.move(dish)
-    }
-
+    for edit solid in bodies { solid.touch(edit grains) }
+    body.collide(edit bodies)
+    for edit solid in bodies { solid.move(dish) }
     for edit grain in grains { grain.move(dish) }
   }
 }
@@ -109,4 +107,14 @@ pub fn Paste.surface_y(self, x: F64) -> F64 {
   middle = @dish.nearest_place_inside(Vector(x, 0.0), 5.0).x
   in_column = @grains.count(grain => (grain.position.x - middle).abs() < 5.0)
   floor_y - F64(in_column) / 10.0 * row_height
+}
+
+pub fn Paste.is_solid_near(self, point: Vector, distance: F64) -> Bool {
+  for i, grain in @grains {
+    if hardness.is_solid(@hardnesses[i]) and grain.position.is_within(distance, point) {
+      return true
+    }
+  }
+
+  false
 }

@@ -4,12 +4,20 @@ import ../physics/dish { Dish }
 import ../physics/paste { Paste }
 import ../physics/vector { Vector }
 import ./hand { Hand }
+import ./marble { Marble }
 
-pub type Tool = finger | fist
+const most_marbles = 12
+
+pub type Tool = finger | fist | marble
 
 pub type Command = press(tool: Tool, at: Vector) | release
 
-pub type Tray { pub readonly paste: Paste, pub readonly hand: Hand? = none }
+pub type Tray {
+  pub readonly paste: Paste,
+  pub readonly hand: Hand? = none,
+  pub readonly marbles: List<Marble> = [],
+  pub readonly marbles_dropped: Int = 0,
+}
 
 pub fn Tray.new(dish: Dish) -> Tray { Tray { paste: Paste(dish) } }
 
@@ -29,7 +37,14 @@ fn Tray.press(edit self, tool: Tool, at: Vector) {
   match tool {
     :finger => @hand = Hand(:finger, at, @paste.dish)
     :fist => @hand = Hand.punching(at, @paste.surface_y(at.x), @paste.dish)
+    :marble => @drop_marble(at)
   }
+}
+
+fn Tray.drop_marble(edit self, pointer: Vector) {
+  if @marbles.size == most_marbles { _ = @marbles.remove(0) }
+  @marbles.push(Marble(pointer, @paste.dish, @marbles_dropped))
+  @marbles_dropped += 1
 }
 
 // Lets these ticks pass, while the pointer moves steadily to a new place.
@@ -45,13 +60,19 @@ pub fn Tray.advance(edit self, ticks: Int, pointer: Vector) {
 fn Tray.tick(edit self, pointer: Vector) {
   claim @paste.grains.size == old @paste.grains.size
 
-  var bodies = List<Body>()
-  if edit @hand is some(hand) {
-    hand.steer(pointer, @paste.dish)
-    bodies.push(hand.body)
-  }
+  if edit @hand is some(hand) { hand.steer(pointer, @paste.dish) }
+  for edit marble in @marbles { marble.tick(@paste) }
 
+  var bodies = @bodies()
   @paste.tick(edit bodies)
-  if edit @hand is some(hand) { hand.body = bodies[0] }
+  if edit @hand is some(hand) { hand.body = bodies.remove(0) }
+  for i, body in bodies { @marbles[i].body = body }
+
   if @hand?.is_gone() == true { @hand = none }
+}
+
+fn Tray.bodies(self) -> List<Body> {
+  var bodies = @marbles.map(marble => marble.body)
+  if @hand is some(hand) { bodies.insert(0, hand.body) }
+  bodies
 }

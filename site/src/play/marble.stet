@@ -1,0 +1,56 @@
+// A marble lands fast enough to jam the paste, and bounces. Then it lands too slowly, and drowns.
+import ../physics/body { Body }
+import ../physics/dish { Dish }
+import ../physics/grain { gravity, tick_seconds }
+import ../physics/paste { Paste }
+import ../physics/vector { Vector }
+
+pub const marble_radius = 2.7
+const mass = 130.0
+const hues = [350, 205, 35, 280, 15, 235, 320]
+
+// Every marble falls from at least this high, so that it hits hard enough to bounce.
+const lowest_drop_y = 10.0
+
+// The share of its speed that a marble gets back from solid paste.
+const restitution = 0.6
+
+pub type Marble {
+  pub body: Body,
+  pub readonly hue: Int,
+  pub readonly angle: F64 = 0.0,
+  pub readonly bounces: Int = 0,
+  fastest_fall: F64 = 0.0,
+}
+  claim 0 <= @bounces <= 1
+
+pub fn drop_place(pointer: Vector, dish: Dish) -> Vector {
+  dish.nearest_place_inside(Vector(pointer.x, min(pointer.y, lowest_drop_y)), marble_radius)
+}
+
+// Each number gives another color and another slight swerve, so marbles don't stack up in a tower.
+pub fn Marble.new(pointer: Vector, dish: Dish, number: Int) -> Marble {
+  velocity = Vector(3.0 * (F64(number) * 2.4).sin(), 0.0)
+  body = Body { position: drop_place(pointer, dish), velocity, radius: marble_radius, mass }
+  Marble { body, hue: hue_of(number) }
+}
+
+pub fn hue_of(number: Int) -> Int { hues[number.floor_mod(hues.size)] }
+
+pub fn Marble.tick(edit self, paste: Paste) {
+  @body.velocity.y += gravity * tick_seconds
+  @angle += (@body.velocity.x / marble_radius + @body.velocity.y * 0.05) * tick_seconds
+  @fastest_fall = max(@fastest_fall, @body.velocity.y)
+
+  // The grains are too coarse to spring back by themselves, so a marble that they stop is thrown.
+  is_stopped = @body.contacts > 0 and @body.velocity.y < @fastest_fall * 0.4
+  if @bounces == 0 and is_stopped and paste.is_solid_near(@body.position, marble_radius + 3.0) {
+    @body.velocity.y = -@fastest_fall * restitution
+    @bounces += 1
+  }
+}
+
+pub fn Marble.is_drowned(self, paste: Paste) -> Bool {
+  overhead = @body.position - Vector(0.0, marble_radius + 2.0)
+  paste.grains.count(grain => grain.position.is_within(2.0, overhead)) >= 9
+}
