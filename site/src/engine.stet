@@ -21,7 +21,7 @@ pub data Surface {
   splits: List<Split>,
 }
 
-pub data HandSight { pose: Pose, position: Vector, aim: Vector, is_held_back: Bool }
+pub data HandSight { pose: Pose, position: Vector, tilt: F64, aim: Vector, is_held_back: Bool }
 
 pub data MarbleSight { position: Vector, angle: F64, hue: Int }
 
@@ -57,6 +57,7 @@ fn sight_of(hand: Hand) -> HandSight {
   HandSight {
     pose: hand.pose,
     position: hand.body.position,
+    tilt: hand.tilt,
     aim: hand.aim,
     is_held_back: hand.is_held_back(),
   }

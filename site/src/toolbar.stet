@@ -7,18 +7,21 @@ table label(tool: Tool) -> Str {
   :finger => "Finger"
   :fist   => "Punch"
   :marble => "Marble"
+  :ladle  => "Scoop"
 }
 
 table icon(tool: Tool) -> icons.Drawing {
   :finger => icons.pointer
   :fist   => icons.hand_fist
   :marble => icons.circle_dot
+  :ladle  => icons.soup
 }
 
 table hint(tool: Tool) -> Str {
   :finger => "Press and drag. Go slowly to sink in, or quickly to hit a wall."
   :fist   => "Click to punch. Keep holding, low in the dish, and your fist sinks."
   :marble => "Click to drop a marble. It gets one bounce."
+  :ladle  => "Press in the paste and lift. Hold the ladle still in the air to pour."
 }
 
 pub view Toolbar() {

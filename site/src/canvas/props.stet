@@ -1,8 +1,11 @@
 // Draws the things that go in the paste, each around the origin.
 import browser
+import math { pi }
+import ../physics/body { bowl_thickness }
+import ../play/hand { Pose }
 import ../physics/vector { Vector }
 import ../play/marble { marble_radius }
-import ./pen { Pen, draw_at, fill_disc }
+import ./pen { Pen, add_line, draw_at, fill_disc, stroke_with }
 
 pub fn draw_marble(pen: Pen, hue: Int, angle: F64) {
   glass = pen.create_radial_gradient(-0.8, -1, 0.2, 0, 0, marble_radius)
@@ -24,4 +27,20 @@ pub fn draw_marble(pen: Pen, hue: Int, angle: F64) {
 
   pen.fill_style = "white"
   fill_disc(pen, Vector(-0.9, -1.4), 0.45)
+}
+
+pub fn draw_ladle(pen: Pen) {
+  radius = Pose.ladle.radius
+  pen.begin_path()
+  pen.arc(0, 0, radius, pi, 0, true)
+  pen.fill_style = "rgb(170 182 205 / 0.35)"
+  pen.fill()
+  pen.quadratic_curve_to(radius, -12, radius + 4.0, -20)
+  stroke_with(pen, "#76819c", bowl_thickness + 0.2)
+  stroke_with(pen, "#e3e9f5", bowl_thickness - 0.6)
+
+  pen.begin_path()
+  add_line(pen, [Vector(radius + 4.0, -20.0), Vector(radius + 10.5, -33.0)])
+  stroke_with(pen, "#d9573f", 3.4)
+  stroke_with(pen, "#ff8a6b", 2.4)
 }

@@ -34,7 +34,7 @@ pub fn Easel.draw(self, frame: Frame, tool: Tool, pointer: Vector) {
   }
 
   if frame.hand is some(hand) {
-    draw_at(@pen, hand.position, 0.0, () => draw_hand(@pen, hand.pose))
+    draw_at(@pen, hand.position, -hand.tilt, () => draw_hand(@pen, hand.pose))
   }
 
   // A second, thinner coat veils whatever is under the surface.
@@ -92,6 +92,7 @@ fn Easel.draw_waiting_tool(self, tool: Tool, pointer: Vector, frame: Frame) {
   draw_at(pen, place, 0.0, () => match tool {
     :finger => draw_hand(pen, :finger)
     :fist => draw_hand(pen, :fist)
+    :ladle => draw_hand(pen, :ladle)
     :marble => props.draw_marble(pen, frame.next_marble_hue, 0.0)
   })
 }
@@ -100,6 +101,7 @@ fn draw_hand(pen: Pen, pose: Pose) {
   match pose {
     :finger => glove.draw_pointing(pen)
     :fist => glove.draw_fist(pen)
+    :ladle => props.draw_ladle(pen)
   }
 }
 

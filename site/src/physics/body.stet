@@ -7,13 +7,18 @@ import ./vector { Vector }
 const cling_distance = 0.5
 const cling = 0.12
 
-// A grain that's inside a body is eased out at this speed for each unit of its depth.
+// A hand reaches in from the front, so it starts with grains inside it. Each is eased out at a
+// speed that goes by its depth, and is never enough to jam the paste.
 const easing_rate = 60.0
-
-// A hand reaches in from the front, and so starts with paste inside it, which this doesn't jam.
 const top_easing_speed = 4.5
 
+pub const bowl_thickness = 1.6
+
+// A bowl is half a circle, whose open side faces along `mouth`.
+pub type Shape = disc | bowl(mouth: Vector)
+
 pub data Body {
+  shape: Shape = :disc,
   position: Vector,
   velocity: Vector = Vector {},
   radius: F64,
@@ -23,26 +28,44 @@ pub data Body {
   contacts: Int = 0,
 }
 
+// The way out from the body's surface to a point, and how far that is, which is negative inside it.
+fn Body.clearance(self, point: Vector) -> (Vector, F64) {
+  offset = point - @position
+  :bowl(mouth) = @shape else return (offset.direction(), offset.length() - @radius)
+  nearest = if offset.dot(mouth) < 0.0 {
+    offset.direction() * @radius
+  } else {
+    mouth.perpendicular() * @radius.copysign(mouth.cross(offset))
+  }
+
+  ((offset - nearest).direction(), (offset - nearest).length() - bowl_thickness / 2.0)
+}
+
 pub fn Body.touch(edit self, edit grains: [Grain]) {
   @contacts = 0
   for edit grain in grains {
-    if not grain.position.is_within(@radius + grain_radius + cling_distance, @position) { continue }
-    offset = grain.position - @position
-    normal = offset.direction()
-    gap = offset.length() - @radius - grain_radius
-    slip = grain.velocity - @velocity
-    least_speed = if gap > 0.0 {
-      -gap / step_seconds
-    } else {
-      min(-gap * easing_rate, top_easing_speed)
-    }
-
-    drag = slip * -cling
-    impulse = drag + normal * max(0.0, least_speed - (slip + drag).dot(normal))
+    if not grain.position.is_within(@radius + 2.0, @position) { continue }
+    impulse = @impulse_on_grain(grain) else continue
     @contacts += 1
     grain.velocity += impulse
     @velocity -= impulse / @mass
   }
+}
+
+fn Body.impulse_on_grain(self, grain: Grain) -> Vector? {
+  (normal, distance) = @clearance(grain.position)
+  gap = distance - grain_radius
+  if gap > cling_distance { return none }
+
+  slip = grain.velocity - @velocity
+  drag = slip * -cling
+  least_speed = if gap > 0.0 {
+    -gap / step_seconds
+  } else {
+    min(-gap * easing_rate, top_easing_speed)
+  }
+
+  drag + normal * max(0.0, least_speed - (slip + drag).dot(normal))
 }
 
 pub fn Body.move(edit self, dish: Dish) {
@@ -52,22 +75,21 @@ pub fn Body.move(edit self, dish: Dish) {
   @position = allowed
 }
 
-// Keeps bodies from passing through each other.
+// Keeps bodies from passing through each other. All but the first are taken to be discs.
 pub fn collide(edit bodies: [Body]) {
   for second in 1..bodies.size {
     for first in 0..second {
-      impulse = bodies[first].impulse_on(bodies[second])
+      impulse = bodies[first].impulse_on_disc(bodies[second])
       bodies[first].velocity -= impulse / bodies[first].mass
       bodies[second].velocity += impulse / bodies[second].mass
     }
   }
 }
 
-fn Body.impulse_on(self, disc: Body) -> Vector {
-  offset = disc.position - @position
-  overlap = @radius + disc.radius - offset.length()
+fn Body.impulse_on_disc(self, disc: Body) -> Vector {
+  (normal, distance) = @clearance(disc.position)
+  overlap = disc.radius - distance
   if overlap <= 0.0 { return Vector {} }
-  parting_speed = (disc.velocity - @velocity).dot(offset.direction())
-  shortfall = max(0.0, min(overlap, 0.3) * easing_rate - parting_speed)
-  offset.direction() * (shortfall / (1.0 / @mass + 1.0 / disc.mass))
+  shortfall = min(overlap, 0.3) * easing_rate - (disc.velocity - @velocity).dot(normal)
+  normal * (max(0.0, shortfall) / (1.0 / @mass + 1.0 / disc.mass))
 }

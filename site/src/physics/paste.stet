@@ -101,12 +101,19 @@ fn respond(edit hardnesses: [Hardness], stresses: [Stress]) {
 
 pub fn Paste.solid_count(self) -> Int { @hardnesses.count(hardness.is_solid) }
 
-// How high the paste stands around x, going by how much is there, so that a stray drop doesn't
-// count.
+// The top of the pool around x. It's the lowest place where the grains thin out, so paste that's in
+// the air doesn't count, and nor does a trickle.
 pub fn Paste.surface_y(self, x: F64) -> F64 {
-  middle = @dish.nearest_place_inside(Vector(x, 0.0), 5.0).x
-  in_column = @grains.count(grain => (grain.position.x - middle).abs() < 5.0)
-  floor_y - F64(in_column) / 10.0 * row_height
+  middle = @dish.nearest_place_inside(Vector(x, 0.0), 12.0).x
+  var layers = [0; 40]
+  for grain in @grains {
+    if (grain.position.x - middle).abs() < 12.0 {
+      layers[((floor_y - grain.position.y) / 2.0).to_int_clamped(0, 39)] += 1
+    }
+  }
+
+  // A full layer, 24 wide and 2 deep, has about 58 grains.
+  floor_y - 2.0 * F64(layers.find_where(count => count < 20) else 0)
 }
 
 pub fn Paste.is_solid_near(self, point: Vector, distance: F64) -> Bool {

@@ -2,12 +2,14 @@
 import ../physics/body { Body }
 import ../physics/dish { Dish }
 import ../physics/grain { tick_seconds }
+import ../physics/paste { Paste }
 import ../physics/vector { Vector }
 
 // `strength` is the greatest impulse that the arm gives in one tick.
 pub table Pose | radius: F64 | mass: F64 | strength: F64 {
   finger       | 3.0         | 60.0      | 1350.0
   fist         | 7.0         | 220.0     | 2200.0
+  ladle        | 9.0         | 200.0     | 4200.0
 }
 
 // This is slow enough that the paste flows round a hand.
@@ -26,6 +28,11 @@ const punch_height = 22.0
 const punch_speed = 210.0
 const punch_ticks = 20
 
+// A ladle that's held still above the paste for this long starts to tip, at this rate in radians.
+const ticks_before_pouring = 50
+const tilt_per_tick = 0.014
+const most_tilt = 2.2
+
 // Even the briefest click lasts this long, so that it does something.
 const least_ticks = 40
 
@@ -37,7 +44,10 @@ pub type Hand {
   pub readonly aim: Vector,
   pub readonly pace: F64 = 0.0,
 
+  pub readonly tilt: F64 = 0.0,
+
   age: Int = 0,
+  ticks_poised: Int = 0,
   ticks_clear: Int = ticks_to_come_free,
   is_held: Bool = true,
 }
@@ -65,18 +75,35 @@ pub fn Hand.is_held_back(self) -> Bool {
 }
 
 // Takes one tick's push toward the pointer.
-pub fn Hand.steer(edit self, pointer: Vector, dish: Dish) {
+pub fn Hand.steer(edit self, pointer: Vector, paste: Paste) {
   aim = if @is_held { pointer } else { @aim }
   @pace += ((aim - @aim).length() / tick_seconds - @pace) * 0.1
   @aim = aim
   @age += 1
-  @ticks_clear = if @body.contacts > 0 { 0 } else { @ticks_clear + 1 }
+  is_raised = @is_raised(paste)
+  @ticks_clear = if @body.contacts > 0 and not is_raised { 0 } else { @ticks_clear + 1 }
+  if @pose == :ladle {
+    @tip(is_raised and @body.contacts > 0 and @pace < gentle_speed)
+  }
+
   if @pose == :fist and @age <= punch_ticks {
     return @push_toward(Vector(0.0, punch_speed), top_speed)
   }
 
-  target = dish.nearest_place_inside(aim, @pose.radius + glass_clearance)
+  target = paste.dish.nearest_place_inside(aim, @pose.radius + glass_clearance)
   @push_toward((target - @body.position) * 18.0, @urgency())
+}
+
+// Whether it's above the pool, so that any paste it touches is paste that it carries.
+pub fn Hand.is_raised(self, paste: Paste) -> Bool {
+  @body.position.y + @pose.radius < paste.surface_y(@body.position.x) - 1.0
+}
+
+fn Hand.tip(edit self, is_poised: Bool) {
+  @ticks_poised = if is_poised { @ticks_poised + 1 } else { 0 }
+  turn = if @ticks_poised > ticks_before_pouring { tilt_per_tick } else { -2.0 * tilt_per_tick }
+  @tilt = (@tilt + turn).clamp(0.0, most_tilt)
+  @body.shape = :bowl(Vector(0.0, -1.0).turned_by(-@tilt))
 }
 
 // The speed that the arm is trying for. When the pointer stops, a hand that's stuck behind it eases

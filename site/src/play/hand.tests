@@ -59,3 +59,18 @@ test "a fist that's left resting where it struck sinks in" {
   player.wait(5.0)
   expect player.hand_position().y > 61.0 and player.is_all_liquid()
 }
+
+test "a ladle carries paste without leaking while it moves, and pours once it's held still" {
+  var player = Player.pressing(:ladle, 41.0, 60.0)
+  player.wait(0.3)
+  player.drag(41.0, 18.0, 2.0)
+  player.drag(55.0, 18.0, 0.5)
+  player.drag(41.0, 18.0, 0.5)
+  bowl = player.hand_position()
+  expect bowl.is_within(3.0, Vector(41.0, 18.0))
+
+  // Half a disc of radius 8 has room for about 120 grains.
+  expect player.tray.paste.grains.count(grain => grain.position.is_within(9.0, bowl)) > 110
+  player.wait(6.0)
+  expect player.grains_above(35.0) < 30
+}

@@ -41,3 +41,7 @@ pub fn Player.solid_places(self) -> List<Vector> {
 
   places
 }
+
+pub fn Player.grains_above(self, y: F64) -> Int {
+  @tray.paste.grains.count(grain => grain.position.y < y)
+}

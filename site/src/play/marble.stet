@@ -20,6 +20,8 @@ pub type Marble {
   pub readonly hue: Int,
   pub readonly angle: F64 = 0.0,
   pub readonly bounces: Int = 0,
+
+  // This fades, so a marble that missed its bounce can't take it long afterward.
   fastest_fall: F64 = 0.0,
 }
   claim 0 <= @bounces <= 1
@@ -40,7 +42,7 @@ pub fn hue_of(number: Int) -> Int { hues[number.floor_mod(hues.size)] }
 pub fn Marble.tick(edit self, paste: Paste) {
   @body.velocity.y += gravity * tick_seconds
   @angle += (@body.velocity.x / marble_radius + @body.velocity.y * 0.05) * tick_seconds
-  @fastest_fall = max(@fastest_fall, @body.velocity.y)
+  @fastest_fall = max(@fastest_fall * 0.99, @body.velocity.y)
 
   // The grains are too coarse to spring back by themselves, so a marble that they stop is thrown.
   is_stopped = @body.contacts > 0 and @body.velocity.y < @fastest_fall * 0.4

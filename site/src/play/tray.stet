@@ -8,7 +8,7 @@ import ./marble { Marble }
 
 const most_marbles = 12
 
-pub type Tool = finger | fist | marble
+pub type Tool = finger | fist | ladle | marble
 
 pub type Command = press(tool: Tool, at: Vector) | release
 
@@ -37,6 +37,7 @@ fn Tray.press(edit self, tool: Tool, at: Vector) {
   match tool {
     :finger => @hand = Hand(:finger, at, @paste.dish)
     :fist => @hand = Hand.punching(at, @paste.surface_y(at.x), @paste.dish)
+    :ladle => @hand = Hand(:ladle, at, @paste.dish)
     :marble => @drop_marble(at)
   }
 }
@@ -60,7 +61,7 @@ pub fn Tray.advance(edit self, ticks: Int, pointer: Vector) {
 fn Tray.tick(edit self, pointer: Vector) {
   claim @paste.grains.size == old @paste.grains.size
 
-  if edit @hand is some(hand) { hand.steer(pointer, @paste.dish) }
+  if edit @hand is some(hand) { hand.steer(pointer, @paste) }
   for edit marble in @marbles { marble.tick(@paste) }
 
   var bodies = @bodies()
