@@ -8,6 +8,7 @@ table label(tool: Tool) -> Str {
   :fist   => "Punch"
   :marble => "Marble"
   :ladle  => "Scoop"
+  :palm   => "Roll"
 }
 
 table icon(tool: Tool) -> icons.Drawing {
@@ -15,6 +16,7 @@ table icon(tool: Tool) -> icons.Drawing {
   :fist   => icons.hand_fist
   :marble => icons.circle_dot
   :ladle  => icons.soup
+  :palm   => icons.hand
 }
 
 table hint(tool: Tool) -> Str {
@@ -22,6 +24,7 @@ table hint(tool: Tool) -> Str {
   :fist   => "Click to punch. Keep holding, low in the dish, and your fist sinks."
   :marble => "Click to drop a marble. It gets one bounce."
   :ladle  => "Press in the paste and lift. Hold the ladle still in the air to pour."
+  :palm   => "Hold to grab a handful, and keep making small circles. Then stop, and watch."
 }
 
 pub view Toolbar() {

@@ -2,7 +2,7 @@
 // which is the middle of the part that touches the paste.
 import browser
 import ../physics/vector { Vector }
-import ./pen { Pen, add_line, stroke_with }
+import ./pen { Pen, add_line, draw_at, stroke_with }
 
 const rubber = "#ffcb3d"
 const shaded_rubber = "#eeab22"
@@ -37,6 +37,17 @@ pub fn draw_fist(pen: Pen) {
     rod(-6, -6, -8.4, -0.8, 4.2),
   ]
   draw_glove(pen, fingers, rod(-2.6, -4.6, 2.6, -4.6, 10))
+}
+
+pub fn draw_open(pen: Pen) {
+  fingers = [
+    rod(6, 0, 12.5, 10.5, 4.4),
+    rod(2.6, 0, 5.8, 15.5, 4.9),
+    rod(-1.2, 0, -1.2, 17.5, 5),
+    rod(-5, 0, -8, 15.5, 4.9),
+    rod(-6, -6, -15.5, 1.5, 5.2),
+  ]
+  draw_at(pen, Vector {}, 0.9, () => draw_glove(pen, fingers, rod(-0.6, -3.5, 0.6, -3.5, 17)))
 }
 
 fn draw_glove(pen: Pen, fingers: [Rod], back: Rod) {

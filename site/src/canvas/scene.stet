@@ -37,8 +37,11 @@ pub fn Easel.draw(self, frame: Frame, tool: Tool, pointer: Vector) {
     draw_at(@pen, hand.position, -hand.tilt, () => draw_hand(@pen, hand.pose))
   }
 
-  // A second, thinner coat veils whatever is under the surface.
-  if frame.hand is not none or not frame.marbles.is_empty() { @draw_paste(frame.surface, 0.55) }
+  // A second, thinner coat veils whatever is under the surface. A palm is wholly behind the paste.
+  if frame.hand is not none or not frame.marbles.is_empty() {
+    @draw_paste(frame.surface, if frame.hand?.pose == :palm { 1.0 } else { 0.55 })
+  }
+
   kitchen.draw_glass(@pen, @dish)
   match frame.hand {
     some(hand) => if hand.is_held_back { draw_tether(@pen, hand.aim, hand.position) }
@@ -93,6 +96,7 @@ fn Easel.draw_waiting_tool(self, tool: Tool, pointer: Vector, frame: Frame) {
     :finger => draw_hand(pen, :finger)
     :fist => draw_hand(pen, :fist)
     :ladle => draw_hand(pen, :ladle)
+    :palm => draw_hand(pen, :palm)
     :marble => props.draw_marble(pen, frame.next_marble_hue, 0.0)
   })
 }
@@ -102,6 +106,7 @@ fn draw_hand(pen: Pen, pose: Pose) {
     :finger => glove.draw_pointing(pen)
     :fist => glove.draw_fist(pen)
     :ladle => props.draw_ladle(pen)
+    :palm => glove.draw_open(pen)
   }
 }
 

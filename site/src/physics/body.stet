@@ -1,6 +1,7 @@
 // Something solid in the paste. It pushes the grains, and they push back just as hard.
 import ./dish { Dish, grain_radius }
 import ./grain { Grain, step_seconds }
+import ./kneading
 import ./vector { Vector }
 
 // Paste clings to a body from this far off, and loses this share of its slip in each step.
@@ -14,8 +15,9 @@ const top_easing_speed = 4.5
 
 pub const bowl_thickness = 1.6
 
-// A bowl is half a circle, whose open side faces along `mouth`.
-pub type Shape = disc | bowl(mouth: Vector)
+// A bowl is half a circle, whose open side faces along `mouth`, and a ring is a whole one. A palm
+// lies flat behind the paste, so it has no edge to bump into.
+pub type Shape = disc | bowl(mouth: Vector) | ring | palm(vigor: F64)
 
 pub data Body {
   shape: Shape = :disc,
@@ -31,11 +33,12 @@ pub data Body {
 // The way out from the body's surface to a point, and how far that is, which is negative inside it.
 fn Body.clearance(self, point: Vector) -> (Vector, F64) {
   offset = point - @position
-  :bowl(mouth) = @shape else return (offset.direction(), offset.length() - @radius)
-  nearest = if offset.dot(mouth) < 0.0 {
-    offset.direction() * @radius
-  } else {
-    mouth.perpendicular() * @radius.copysign(mouth.cross(offset))
+  nearest = match @shape {
+    :disc => return (offset.direction(), offset.length() - @radius)
+    :palm(_) => return (offset.direction(), F64.infinity())
+    :bowl(mouth) if offset.dot(mouth) > 0.0 =>
+      mouth.perpendicular() * @radius.copysign(mouth.cross(offset))
+    :bowl(_) | :ring => offset.direction() * @radius
   }
 
   ((offset - nearest).direction(), (offset - nearest).length() - bowl_thickness / 2.0)
@@ -53,11 +56,15 @@ pub fn Body.touch(edit self, edit grains: [Grain]) {
 }
 
 fn Body.impulse_on_grain(self, grain: Grain) -> Vector? {
+  slip = grain.velocity - @velocity
+  if @shape is :palm(vigor) {
+    return kneading.impulse(grain.position - @position, slip, vigor)
+  }
+
   (normal, distance) = @clearance(grain.position)
   gap = distance - grain_radius
   if gap > cling_distance { return none }
 
-  slip = grain.velocity - @velocity
   drag = slip * -cling
   least_speed = if gap > 0.0 {
     -gap / step_seconds

@@ -11,7 +11,7 @@ import ./vector { Vector }
 // A grain that's more crowded than this pushes its neighbors away, and one that's less pulls.
 const restful_crowding = 1.25
 const stiffness = 40.0
-const strongest_suction = 1.2
+const strongest_suction = 0.4
 
 // This keeps grains from landing on top of each other.
 const shell_stiffness = 120.0

@@ -10,6 +10,7 @@ pub table Pose | radius: F64 | mass: F64 | strength: F64 {
   finger       | 3.0         | 60.0      | 1350.0
   fist         | 7.0         | 220.0     | 2200.0
   ladle        | 9.0         | 200.0     | 4200.0
+  palm         | 10.0        | 400.0     | 9000.0
 }
 
 // This is slow enough that the paste flows round a hand.
@@ -30,8 +31,13 @@ const punch_ticks = 20
 
 // A ladle that's held still above the paste for this long starts to tip, at this rate in radians.
 const ticks_before_pouring = 50
-const tilt_per_tick = 0.014
+const tilt_per_tick = 0.008
 const most_tilt = 2.2
+
+// An open palm stays this far above the pool, and rolls its hardest at this pace of the pointer.
+const palm_height = 18.0
+const lifting_speed = 45.0
+const rolling_pace = 35.0
 
 // Even the briefest click lasts this long, so that it does something.
 const least_ticks = 40
@@ -46,6 +52,7 @@ pub type Hand {
 
   pub readonly tilt: F64 = 0.0,
 
+  lowest_y: F64 = F64.infinity(),
   age: Int = 0,
   ticks_poised: Int = 0,
   ticks_clear: Int = ticks_to_come_free,
@@ -62,6 +69,16 @@ pub fn Hand.punching(aim: Vector, surface_y: F64, dish: Dish) -> Hand {
   var hand = Hand(:fist, Vector(aim.x, surface_y - punch_height), dish)
   hand.aim = aim
   hand.body.velocity = Vector(0.0, punch_speed)
+  hand
+}
+
+// A hand that has closed around the paste under `surface_y`. It opens once it has lifted that
+// clear.
+pub fn Hand.grabbing(aim: Vector, surface_y: F64, dish: Dish) -> Hand {
+  var hand = Hand(:palm, Vector(aim.x, surface_y + Pose.palm.radius - 1.0), dish)
+  hand.aim = aim
+  hand.body.shape = :ring
+  hand.lowest_y = surface_y - palm_height
   hand
 }
 
@@ -86,11 +103,15 @@ pub fn Hand.steer(edit self, pointer: Vector, paste: Paste) {
     @tip(is_raised and @body.contacts > 0 and @pace < gentle_speed)
   }
 
+  if @pose == :palm { @knead() }
   if @pose == :fist and @age <= punch_ticks {
     return @push_toward(Vector(0.0, punch_speed), top_speed)
   }
 
-  target = paste.dish.nearest_place_inside(aim, @pose.radius + glass_clearance)
+  target = paste.dish.nearest_place_inside(
+    Vector(aim.x, min(aim.y, @lowest_y)),
+    @pose.radius + glass_clearance,
+  )
   @push_toward((target - @body.position) * 18.0, @urgency())
 }
 
@@ -106,10 +127,19 @@ fn Hand.tip(edit self, is_poised: Bool) {
   @body.shape = :bowl(Vector(0.0, -1.0).turned_by(-@tilt))
 }
 
+fn Hand.knead(edit self) {
+  if @body.shape is :palm(vigor) {
+    @body.shape = :palm(vigor + (min(1.0, @pace / rolling_pace) - vigor) * 0.08)
+  } else if @body.position.y < @lowest_y + 4.0 {
+    @body.shape = :palm(1.0)
+  }
+}
+
 // The speed that the arm is trying for. When the pointer stops, a hand that's stuck behind it eases
 // off, which lets the paste melt.
 fn Hand.urgency(self) -> F64 {
-  if @ticks_clear >= ticks_to_come_free { return top_speed }
+  if @body.shape is :ring { return lifting_speed }
+  if @ticks_clear >= ticks_to_come_free or @pose == :palm { return top_speed }
   (@pace * 1.3).clamp(gentle_speed, top_speed)
 }
 

@@ -8,7 +8,7 @@ import ./marble { Marble }
 
 const most_marbles = 12
 
-pub type Tool = finger | fist | ladle | marble
+pub type Tool = finger | fist | ladle | palm | marble
 
 pub type Command = press(tool: Tool, at: Vector) | release
 
@@ -38,6 +38,7 @@ fn Tray.press(edit self, tool: Tool, at: Vector) {
     :finger => @hand = Hand(:finger, at, @paste.dish)
     :fist => @hand = Hand.punching(at, @paste.surface_y(at.x), @paste.dish)
     :ladle => @hand = Hand(:ladle, at, @paste.dish)
+    :palm => @hand = Hand.grabbing(at, @paste.surface_y(at.x), @paste.dish)
     :marble => @drop_marble(at)
   }
 }

@@ -1,0 +1,35 @@
+import math { tau }
+import ../play/helpers { Player }
+
+fn rolled_for(seconds: Int, circle_radius: F64) -> Player {
+  var player = Player.pressing(:palm, 41.0, 24.0)
+  for frame in 0..seconds * 60 {
+    place = Vector(41.0, 24.0) + Vector.at_angle(F64(frame) / 30.0 * tau) * circle_radius
+    player.drag(place.x, place.y, 1.0 / 60.0)
+  }
+
+  player
+}
+
+fn held_within(distance: F64, player: Player) -> Int {
+  player.tray.paste.grains.count(
+    grain => grain.position.is_within(distance, player.hand_position())
+  )
+}
+
+test "a ball stays firm and round for as long as it's rolled" {
+  player = rolled_for(each(2, 6), each(4.0, 9.0))
+  ball = held_within(12.0, player)
+  expect ball > 250 and held_within(15.0, player) < ball + 10
+  solid = player.solid_places().count(place => place.is_within(12.0, player.hand_position()))
+  expect solid * 10 > ball * 8
+}
+
+test "a ball melts when the hand stops, and then droops away" {
+  var player = rolled_for(2, 5.0)
+  player.wait(1.5)
+  expect not player.tray.paste.is_solid_near(player.hand_position(), 12.0)
+  expect held_within(12.0, player) > 150
+  player.wait(5.0)
+  expect held_within(12.0, player) < 20
+}
