@@ -34,7 +34,7 @@ header p { margin: 0; color: var(--mist) }
 .play { display: grid; gap: 0.75rem; align-content: start; justify-items: center; min-width: 0 }
 
 /* The stage is as wide as it can be while the tools under it still fit in the window. */
-.stage { position: relative; width: min(100%, max(16rem, 100dvh - 13.5rem) * var(--shape)) }
+.stage { position: relative; width: min(100%, max(16rem, 100dvh - 12rem) * var(--shape)) }
 
 canvas {
   display: block;
@@ -57,3 +57,33 @@ button:hover:enabled { border-color: var(--mist) }
 .tools [aria-pressed="true"] { border-color: var(--rubber); background: var(--rubber); color: var(--night) }
 
 .hint { margin: 0; color: var(--mist); font-size: 1rem; text-align: center }
+
+aside { display: grid; grid-template-columns: repeat(auto-fit, minmax(16rem, 1fr)); gap: 0.75rem; align-content: start }
+aside section { display: grid; gap: 0.6rem; align-content: start; padding: 0.9rem 1rem; border-radius: 1rem; background: var(--panel) }
+h2 { display: flex; justify-content: space-between; align-items: baseline; margin: 0; font-size: 1.05rem }
+
+.liquid { --swatch: var(--mint) }
+.solid { --swatch: var(--chalk) }
+.spilled { --swatch: #ff8a6b }
+
+.bar { display: flex; height: 0.6rem; overflow: hidden; border-radius: 1rem }
+.bar span { background: var(--swatch) }
+
+.count dl { display: grid; grid-template-columns: repeat(3, 1fr); gap: 0; margin: 0 }
+.count dl div { display: block }
+.count dt { color: var(--mist); font-size: 0.8rem }
+.count dd { margin: 0; color: var(--swatch); font-size: 1.3rem; font-weight: 600; font-variant-numeric: tabular-nums }
+
+.chores { display: grid; grid-template-columns: 1fr 1fr; gap: 0.5rem }
+
+@media (min-width: 62rem) {
+  main { grid-template-columns: minmax(34rem, calc((100dvh - 12rem) * 1.75)) 17.5rem; justify-content: center }
+}
+
+@media (max-width: 44rem) {
+  main { align-content: start; padding: 0.75rem }
+  h1 { font-size: 1.4rem }
+  .tools { gap: 0.3rem }
+  .tools button { flex-direction: column; gap: 0.15rem; height: 3.5rem; padding: 0; font-size: 0.8rem }
+  .hint { min-height: 2lh; font-size: 0.9rem }
+}

@@ -1,6 +1,7 @@
 // A tray of cornstarch paste to poke, punch, scoop and roll.
 import site
 import ./toolbar { Toolbar }
+import ./panel
 import ./stage { Stage }
 
 const config = site.Config { base: "./", wasm: ["site/src/engine"] }
@@ -12,5 +13,6 @@ view Page() {
       <p>"Solid under a quick hand. Liquid the moment you stop."</p>
     </header>
     <div class="play"><Stage/><Toolbar/></div>
+    <aside><panel.GrainCount/></aside>
   </main>
 }

@@ -14,6 +14,7 @@ var holder: Int? = none
 
 var commands = List<Command>()
 
+pub fn send(command: Command) { @commands.push(command) }
 pub fn take_commands() -> List<Command> { replace(edit @commands, []) }
 
 pub fn choose(choice: Tool) {
@@ -25,7 +26,7 @@ pub fn pointer_down(event: PointerEvent) {
   if event.button != 0 or @holder is not none { return }
   @holder = event.id
   @pointer = place_of(event)
-  @commands.push(:press(@tool, @pointer))
+  send(:press(@tool, @pointer))
 }
 
 pub fn pointer_move(event: PointerEvent) {
@@ -42,7 +43,7 @@ fn place_of(event: PointerEvent) -> Vector {
 
 fn let_go() {
   @holder = none
-  @commands.push(:release)
+  send(:release)
 }
 
 // A button that's let go in another window is never reported.

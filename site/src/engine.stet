@@ -6,6 +6,7 @@ import ./picture/details { Split }
 import ./picture/field { Field }
 import ./picture/lighting
 import ./picture/outline
+import ./play/census { Census }
 import ./play/hand { Hand, Pose }
 import ./play/marble
 import ./play/tray { Command, Tray }
@@ -30,6 +31,7 @@ pub data Frame {
   hand: HandSight?,
   marbles: List<MarbleSight>,
   next_marble_hue: Int,
+  census: Census,
 }
 
 export fn start(dish: Dish) -> Engine { Engine { tray: Tray(dish) } }
@@ -50,6 +52,7 @@ export fn frame(engine: Engine) -> Frame {
       hue: it.hue,
     }),
     next_marble_hue: marble.hue_of(tray.marbles_dropped),
+    census: Census.of(tray.paste),
   }
 }
 

@@ -1,10 +1,14 @@
 // The canvas, and the loop that keeps it moving.
 import browser
+import ./physics/paste { grain_count }
+import ./play/census { Census }
 import ./canvas/scene { Easel }
 import ./controls
 import ./engine
 import ./pacing { Pacer }
 import ./physics/dish { scene_height }
+
+pub var census = Census { liquid: grain_count(controls.dish) }
 
 fn animate(canvas: HTMLCanvasElement) {
   easel = Easel.of(canvas, controls.dish) else return
@@ -15,7 +19,9 @@ fn animate(canvas: HTMLCanvasElement) {
     ticks = pacer.ticks_for(now - last_frame)
     last_frame = now
     engine.advance(edit running, controls.take_commands(), ticks, controls.pointer)
-    easel.draw(engine.frame(running), controls.tool, controls.pointer)
+    frame = engine.frame(running)
+    easel.draw(frame, controls.tool, controls.pointer)
+    @census = frame.census
   }
 }
 

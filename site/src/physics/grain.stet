@@ -29,7 +29,8 @@ pub fn Grain.move(edit self, dish: Dish) {
 }
 
 fn Grain.stick(edit self, normal: Vector, depth: F64) {
-  @velocity *= 1.0 - stickiness
+  // The sides are slippery above the picture, so that no splash hangs there out of sight.
+  if @position.y > 1.0 { @velocity *= 1.0 - stickiness }
   if depth <= 0.0 { return }
   @position += normal * depth
   @velocity -= normal * min(0.0, @velocity.dot(normal))

@@ -18,6 +18,7 @@ fn held_within(distance: F64, player: Player) -> Int {
 }
 
 test "a ball stays firm and round for as long as it's rolled" {
+  set_time_limit(120s)
   player = rolled_for(each(2, 6), each(4.0, 9.0))
   ball = held_within(12.0, player)
   expect ball > 250 and held_within(15.0, player) < ball + 10

@@ -11,6 +11,7 @@ import ./vector { Vector }
 
 const rows_poured = 28
 const row_height = 0.83
+const dollop_width = 16
 
 pub type Paste {
   pub readonly dish: Dish,
@@ -96,6 +97,27 @@ fn respond(edit hardnesses: [Hardness], stresses: [Stress]) {
 
   for i in 0..hardnesses.size {
     hardnesses[i] = hardness.after_tick(hardnesses[i], stresses[i].amount())
+  }
+}
+
+// Gathers the grains that are on the table or the rim into a dollop, which falls into the dish.
+pub fn Paste.wipe_up(edit self) {
+  claim @grains.size == old @grains.size and @hardnesses == old @hardnesses
+
+  gather(edit @grains, @dish)
+}
+
+fn gather(edit grains: [Grain], dish: Dish) {
+  // The dollop starts above everything else, so that it overlaps nothing.
+  var bottom = 0.0, gathered = 0
+  for grain in grains { bottom = min(bottom, grain.position.y - 2.0) }
+  for edit grain in grains {
+    if dish.left() < grain.position.x < dish.right() { continue }
+    (row, column) = (gathered / dollop_width, gathered % dollop_width - dollop_width / 2)
+    grain.position =
+      Vector(dish.middle() + F64(column) + 0.5 * F64(row % 2), bottom - F64(row) * 0.9)
+    grain.velocity = Vector {}
+    gathered += 1
   }
 }
 

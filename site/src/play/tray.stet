@@ -10,7 +10,7 @@ const most_marbles = 12
 
 pub type Tool = finger | fist | ladle | palm | marble
 
-pub type Command = press(tool: Tool, at: Vector) | release
+pub type Command = press(tool: Tool, at: Vector) | release | wipe_up | start_over
 
 pub type Tray {
   pub readonly paste: Paste,
@@ -30,6 +30,11 @@ pub fn Tray.obey(edit self, command: Command) {
   match command {
     :press(tool, at) => @press(tool, at)
     :release => if edit @hand is some(hand) { hand.release() }
+    :wipe_up => @paste.wipe_up()
+    :start_over => {
+      @paste.wipe_up()
+      @marbles.clear()
+    }
   }
 }
 

@@ -1,0 +1,43 @@
+import test_tabs { BrowserTab, css, open_blank_tab, wait }
+import ./helpers { open_tray, point, press }
+
+with test_tabs
+
+fn figure(tab: BrowserTab, name: Str) -> Int {
+  tab.texts(css(".{name} dd"))[0].replace(",", "").to_int() else panic("it isn't a number")
+}
+
+test "a punch moves grains from liquid to solid and back, and the total stays put" {
+  set_time_limit(120s)
+  tab = open_tray()
+  expect tab.texts(css("dd")) == ["3,500", "0", "0"] and tab.is_disabled("Wipe up")
+  tab.click("Punch")
+  press(tab, 70, 30)
+  tab.pointer_up()
+  wait(300ms)
+  expect 400 < figure(tab, "solid") and figure(tab, "liquid") == 3500 - figure(tab, "solid")
+  expect tab.is_visible("3,500 grains, always")
+  wait(2500ms)
+  expect figure(tab, "solid") == 0
+}
+
+test "on a phone the small dish fits, and paste that's flung out of it can be wiped up" {
+  set_time_limit(120s)
+  tab = open_blank_tab()
+  tab.resize(390, 800)
+  tab.visit("/")
+  tab.set_frame_rate(30)
+  wait(100ms)
+  expect not tab.overflows_horizontally(css("html"))
+  tab.click("Roll")
+  press(tab, 25, 20)
+  wait(1s)
+  point(tab, 70, 15)
+  wait(100ms)
+  tab.pointer_up()
+  wait(1s)
+  expect figure(tab, "spilled") > 0 and tab.is_visible("1,680 grains, always")
+  tab.click("Wipe up")
+  wait(100ms)
+  expect figure(tab, "spilled") == 0 and tab.is_visible("1,680 grains, always")
+}

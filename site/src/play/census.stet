@@ -1,0 +1,27 @@
+// Accounts for every grain, as the page shows it.
+import ../physics/hardness { is_solid }
+import ../physics/paste { Paste, grain_count }
+
+// A grain that's spilled counts only as that, however hard it is.
+pub data Census { liquid: Int = 0, solid: Int = 0, spilled: Int = 0 }
+
+pub fn Census.of(paste: Paste) -> Census {
+  claim result.liquid + result.solid + result.spilled == grain_count(paste.dish)
+
+  var liquid = 0, solid = 0, spilled = 0
+  for i, grain in paste.grains {
+    invariant liquid + solid + spilled == i
+
+    if not paste.dish.is_under(grain.position) {
+      spilled += 1
+    } else if is_solid(paste.hardnesses[i]) {
+      solid += 1
+    } else {
+      liquid += 1
+    }
+  }
+
+  Census { liquid, solid, spilled }
+}
+
+pub fn Census.total(self) -> Int { @liquid + @solid + @spilled }

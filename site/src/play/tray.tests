@@ -1,0 +1,53 @@
+import random
+import ./census { Census }
+import ./helpers { Player }
+
+// Five seconds of a child with every tool, who doesn't always let go or keep to the picture.
+fn after_frenzy(seed: Int) -> Player {
+  var player = Player(), rng = random.new(seed)
+  for _ in 0..12 {
+    tool = Tool.all[rng.below(Tool.all.size)]
+    player.tray.obey(:press(tool, Vector(rng.float() * 82.0, 40.0 + rng.float() * 44.0)))
+    for _ in 0..3 {
+      player.drag(rng.float() * 140.0 - 30.0, rng.float() * 140.0 - 30.0, 0.14)
+    }
+
+    if rng.float() < 0.7 { player.tray.obey(:release) }
+  }
+
+  player.tray.obey(:release)
+  player
+}
+
+test "after a frenzy every grain is still in the picture, and all of them melt" {
+  set_time_limit(120s)
+  var player = after_frenzy(each(1..=4))
+  expect not player.is_all_liquid()
+  player.wait(8.0)
+  expect player.is_all_liquid() and player.tray.paste.cracks.all.is_empty()
+  places = player.tray.paste.grains.map(grain => grain.position)
+  expect places.count(place => 0.0 < place.x < 82.0 and 0.0 < place.y < 76.0) == 1680
+}
+
+test "wiping up puts back all that was spilled, even if it's done twice" {
+  var player = Player.pressing(:ladle, 25.0, 60.0)
+  player.drag(25.0, 20.0, 1.0)
+  player.drag(50.0, 10.0, 0.4)
+  player.tray.obey(:release)
+  player.wait(3.0)
+  spilled = player.tray.paste.grains.count(grain => not (10.2 < grain.position.x < 71.8))
+  expect spilled > 30 and Census.of(player.tray.paste).spilled == spilled
+
+  player.tray.obey(:wipe_up)
+  player.tray.obey(:wipe_up)
+  player.wait(5.0)
+  expect Census.of(player.tray.paste) == Census { liquid: 1680 }
+}
+
+test "starting over takes the marbles out, and wiping up leaves them in" {
+  var player = Player.pressing(:marble, 41.0, 10.0)
+  player.tray.obey(:wipe_up)
+  expect player.tray.marbles.size == 1
+  player.tray.obey(:start_over)
+  expect player.tray.marbles.is_empty()
+}
