@@ -78,3 +78,16 @@ test "a marble waits over the pointer, and ends up deep in the paste under it" {
   expect sight(tab, 50, 12) != :red
   expect [60.0, 62.0, 64.0, 66.0, 68.0, 70.0].any(y => sight(tab, 50, y) == :red)
 }
+
+test "a drop of coloring lands on the paste below it, until the player starts over" {
+  tab = open_tray()
+  tab.click("Color")
+  press(tab, 50, 30)
+  tab.pointer_up()
+  wait(100ms)
+  expect sight(tab, 50, 56) == :red and sight(tab, 60, 56) == :liquid
+  expect tab.is_visible("3,500 grains, always")
+  tab.click("Start over")
+  wait(100ms)
+  expect sight(tab, 50, 56) == :liquid
+}

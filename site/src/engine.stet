@@ -1,8 +1,9 @@
 // The heavy work, which runs as Wasm. The paste stays in here, and the page gets a Frame to draw.
 import ./physics/dish { Dish }
+import ./physics/dye { Dye }
 import ./physics/paste { Paste }
 import ./physics/vector { Vector }
-import ./picture/details { Split }
+import ./picture/details { Bubble, Split }
 import ./picture/field { Field }
 import ./picture/lighting
 import ./picture/outline
@@ -20,6 +21,7 @@ pub data Surface {
   height: Int,
   outline: List<List<Vector>>,
   splits: List<Split>,
+  bubbles: List<Bubble>,
 }
 
 pub data HandSight { pose: Pose, position: Vector, tilt: F64, aim: Vector, is_held_back: Bool }
@@ -31,6 +33,7 @@ pub data Frame {
   hand: HandSight?,
   marbles: List<MarbleSight>,
   next_marble_hue: Int,
+  next_dye: Dye,
   census: Census,
 }
 
@@ -52,6 +55,7 @@ export fn frame(engine: Engine) -> Frame {
       hue: it.hue,
     }),
     next_marble_hue: marble.hue_of(tray.marbles_dropped),
+    next_dye: tray.next_dye,
     census: Census.of(tray.paste),
   }
 }
@@ -74,5 +78,6 @@ fn surface_of(paste: Paste) -> Surface {
     height: field.height,
     outline: outline.trace_loops(field),
     splits: details.splits(paste),
+    bubbles: details.bubbles(paste),
   }
 }

@@ -9,6 +9,7 @@ table label(tool: Tool) -> Str {
   :marble => "Marble"
   :ladle  => "Scoop"
   :palm   => "Roll"
+  :dropper => "Color"
 }
 
 table icon(tool: Tool) -> icons.Drawing {
@@ -17,6 +18,7 @@ table icon(tool: Tool) -> icons.Drawing {
   :marble => icons.circle_dot
   :ladle  => icons.soup
   :palm   => icons.hand
+  :dropper => icons.pipette
 }
 
 table hint(tool: Tool) -> Str {
@@ -25,6 +27,7 @@ table hint(tool: Tool) -> Str {
   :marble => "Click to drop a marble. It gets one bounce."
   :ladle  => "Press in the paste and lift. Hold the ladle still in the air to pour."
   :palm   => "Hold to grab a handful, and keep making small circles. Then stop, and watch."
+  :dropper => "Click to add a drop of food coloring, and then stir it in."
 }
 
 pub view Toolbar() {

@@ -1,8 +1,8 @@
 // Draws the fine marks on the paste.
 import browser
 import ../physics/vector { Vector }
-import ../picture/details { Split }
-import ./pen { Pen, add_line, stroke_with }
+import ../picture/details { Bubble, Split }
+import ./pen { Pen, add_disc, add_line, stroke_with }
 
 // A pale lip under each dark line makes it read as a gap.
 pub fn draw_cracks(pen: Pen, splits: [Split]) {
@@ -13,4 +13,10 @@ pub fn draw_cracks(pen: Pen, splits: [Split]) {
       stroke_with(pen, color, split.width)
     }
   }
+}
+
+pub fn draw_bubbles(pen: Pen, bubbles: [Bubble]) {
+  pen.begin_path()
+  for bubble in bubbles { add_disc(pen, bubble.center, bubble.radius) }
+  stroke_with(pen, "rgb(235 255 245 / 0.4)", 0.13)
 }

@@ -5,9 +5,14 @@ import ../physics/vector { Vector }
 
 pub type Pen = CanvasRenderingContext2D
 
+pub fn add_disc(pen: Pen, center: Vector, radius: F64) {
+  pen.move_to(center.x + radius, center.y)
+  pen.arc(center.x, center.y, radius, 0, tau)
+}
+
 pub fn fill_disc(pen: Pen, center: Vector, radius: F64) {
   pen.begin_path()
-  pen.arc(center.x, center.y, radius, 0, tau)
+  add_disc(pen, center, radius)
   pen.fill()
 }
 

@@ -3,6 +3,7 @@ import browser
 import math { pi }
 import ../physics/body { bowl_thickness }
 import ../play/hand { Pose }
+import ../physics/dye { Dye }
 import ../physics/vector { Vector }
 import ../play/marble { marble_radius }
 import ./pen { Pen, add_line, draw_at, fill_disc, stroke_with }
@@ -43,4 +44,20 @@ pub fn draw_ladle(pen: Pen) {
   add_line(pen, [Vector(radius + 4.0, -20.0), Vector(radius + 10.5, -33.0)])
   stroke_with(pen, "#d9573f", 3.4)
   stroke_with(pen, "#ff8a6b", 2.4)
+}
+
+// A little bottle, upside down, with a drop hanging from it.
+pub fn draw_dropper(pen: Pen, dye: Dye) {
+  pen.fill_style = "rgb({dye.red * 100.0}% {dye.green * 100.0}% {dye.blue * 100.0}%)"
+  pen.begin_path()
+  pen.round_rect(-3.8, -20, 7.6, 11.5, 2.2)
+  pen.move_to(0, -2.8)
+  pen.arc(0, 0, 1.4, -0.5, pi + 0.5)
+  pen.fill()
+
+  pen.fill_style = "#f7f4e6"
+  pen.begin_path()
+  add_line(pen, [Vector(-2.0, -8.6), Vector(2.0, -8.6), Vector(0.4, -3.2), Vector(-0.4, -3.2)])
+  pen.rect(-3.8, -16.2, 7.6, 3.6)
+  pen.fill()
 }

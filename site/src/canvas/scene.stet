@@ -83,6 +83,7 @@ fn Easel.draw_paste(self, surface: Surface, opacity: F64) {
   for points in surface.outline { add_line(pen, points) }
   pen.clip()
   pen.draw_image(@swatch.canvas, 0, 0, @dish.scene_width(), scene_height)
+  marks.draw_bubbles(pen, surface.bubbles)
   marks.draw_cracks(pen, surface.splits)
   pen.restore()
 }
@@ -98,6 +99,7 @@ fn Easel.draw_waiting_tool(self, tool: Tool, pointer: Vector, frame: Frame) {
     :ladle => draw_hand(pen, :ladle)
     :palm => draw_hand(pen, :palm)
     :marble => props.draw_marble(pen, frame.next_marble_hue, 0.0)
+    :dropper => props.draw_dropper(pen, frame.next_dye)
   })
 }
 

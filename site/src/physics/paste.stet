@@ -4,6 +4,7 @@ import ./body { Body }
 import ./bonds { Bond }
 import ./cracks { Cracks }
 import ./dish { Dish, floor_y, grain_radius }
+import ./dye { Dye }
 import ./grain { Grain, steps_per_tick }
 import ./hardness { Hardness, jamming_stress }
 import ./stress { Stress }
@@ -12,14 +13,16 @@ import ./vector { Vector }
 const rows_poured = 28
 const row_height = 0.83
 const dollop_width = 16
+const stain_radius = 5.5
 
 pub type Paste {
   pub readonly dish: Dish,
   pub readonly grains: List<Grain>,
 
-  // These two have an entry for each grain.
+  // These have an entry for each grain.
   pub readonly stresses: List<Stress>,
   pub readonly hardnesses: List<Hardness>,
+  pub readonly dyes: List<Dye>,
 
   pub readonly bonds: List<Bond> = [],
   pub readonly cracks: Cracks = Cracks(),
@@ -27,6 +30,7 @@ pub type Paste {
   // The number of grains never changes.
   claim @grains.size == grain_count(@dish)
   claim @stresses.size == @grains.size and @hardnesses.size == @grains.size
+  claim @dyes.size == @grains.size
 
 pub fn grain_count(dish: Dish) -> Int { dish.inner_width * rows_poured }
 
@@ -40,6 +44,7 @@ pub fn Paste.new(dish: Dish) -> Paste {
     grains: pour(dish),
     stresses: List.filled(count, Stress {}),
     hardnesses: List.filled(count, 0),
+    dyes: List.filled(count, Dye.mint),
   }
 }
 
@@ -99,6 +104,17 @@ fn respond(edit hardnesses: [Hardness], stresses: [Stress]) {
     hardnesses[i] = hardness.after_tick(hardnesses[i], stresses[i].amount())
   }
 }
+
+// A drop of coloring tints the grains that are already there, and adds none.
+pub fn Paste.stain(edit self, center: Vector, color: Dye) {
+  claim @grains.size == old @grains.size and @hardnesses == old @hardnesses
+
+  for i, grain in @grains {
+    if grain.position.is_within(stain_radius, center) { @dyes[i] = color }
+  }
+}
+
+pub fn Paste.rinse(edit self) { @dyes.fill(:mint) }
 
 // Gathers the grains that are on the table or the rim into a dollop, which falls into the dish.
 pub fn Paste.wipe_up(edit self) {

@@ -29,3 +29,17 @@ fn splits_along(crack: Crack, paste: Paste) -> List<Split> {
 
   found
 }
+
+pub data Bubble { center: Vector, radius: F64 }
+
+// A few grains carry a tiny bubble, which shows how plain paste is flowing.
+pub fn bubbles(paste: Paste) -> List<Bubble> {
+  var found = List<Bubble>(), i = 0
+  while i < paste.grains.size {
+    radius = (0.2 + 0.07 * F64(i % 5)) * (1.0 - hardness.fraction(paste.hardnesses[i]))
+    found.push(Bubble { center: paste.grains[i].position, radius })
+    i += 11 + found.size * found.size * 31 % 67
+  }
+
+  found
+}

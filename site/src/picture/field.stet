@@ -12,8 +12,11 @@ const smear_radius = 3.2
 // The paste ends where its density falls to this.
 pub const edge_density = 0.72
 
+pub data Color { r: F64 = 0.0, g: F64 = 0.0, b: F64 = 0.0 }
+pub Color is vector
+
 // All but `density` are sums that are weighted by it.
-pub data Sample { density: F64 = 0.0, hardness: F64 = 0.0, grit: F64 = 0.0 }
+pub data Sample { density: F64 = 0.0, hardness: F64 = 0.0, grit: F64 = 0.0, color: Color = Color {} }
 pub Sample is vector
 
 pub type Field {
@@ -25,10 +28,12 @@ pub type Field {
 pub fn Field.new(paste: Paste) -> Field {
   var field = Field.empty(Vector(paste.dish.scene_width(), scene_height))
   for i, grain in paste.grains {
+    dye = paste.dyes[i]
     sample = Sample {
       density: 1.0,
       hardness: hardness.fraction(paste.hardnesses[i]),
       grit: grit(i),
+      color: Color { r: dye.red, g: dye.green, b: dye.blue },
     }
 
     field.smear(grain.position, sample)

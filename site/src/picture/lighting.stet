@@ -1,11 +1,7 @@
 // Colors the paste. Liquid is glossy, and jammed paste goes pale and matte, as the real thing does
 // when its grains suck the water in from its surface.
-import ./field { Field, Sample, edge_density }
+import ./field { Color, Field, Sample, edge_density }
 
-data Color { r: F64, g: F64, b: F64 }
-Color is vector
-
-const mint = Color { r: 0.36, g: 0.8, b: 0.6 }
 const chalk = Color { r: 1.08, g: 1.05, b: 0.96 }
 
 // The paste's edge is rounded off over about twice this many samples.
@@ -38,7 +34,7 @@ fn lit(sample: Sample, slope_x: F64, slope_y: F64) -> Color {
   diffuse = (0.3 * slope_x + 0.6 * slope_y + 0.74) * facing
   glint = max(0.0, (0.2 * slope_x + 0.55 * slope_y + 0.81) * facing - 0.93) / 0.07
   dryness = sample.hardness
-  body = mint + (chalk - mint) * (0.92 * dryness)
+  body = sample.color + (chalk - sample.color) * (0.86 * dryness)
   texture = sample.grit * (0.012 + 0.035 * dryness)
   body * (0.62 + 0.48 * diffuse + texture) + glint * glint * 0.6 * (1.0 - dryness)
 }

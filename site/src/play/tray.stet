@@ -1,6 +1,7 @@
 // The paste together with all that's been put in it, and what the player can do to them.
 import ../physics/body { Body }
 import ../physics/dish { Dish }
+import ../physics/dye { Dye }
 import ../physics/paste { Paste }
 import ../physics/vector { Vector }
 import ./hand { Hand }
@@ -8,7 +9,7 @@ import ./marble { Marble }
 
 const most_marbles = 12
 
-pub type Tool = finger | fist | ladle | palm | marble
+pub type Tool = finger | fist | ladle | palm | marble | dropper
 
 pub type Command = press(tool: Tool, at: Vector) | release | wipe_up | start_over
 
@@ -17,6 +18,7 @@ pub type Tray {
   pub readonly hand: Hand? = none,
   pub readonly marbles: List<Marble> = [],
   pub readonly marbles_dropped: Int = 0,
+  pub readonly next_dye: Dye = :pink,
 }
 
 pub fn Tray.new(dish: Dish) -> Tray { Tray { paste: Paste(dish) } }
@@ -33,6 +35,7 @@ pub fn Tray.obey(edit self, command: Command) {
     :wipe_up => @paste.wipe_up()
     :start_over => {
       @paste.wipe_up()
+      @paste.rinse()
       @marbles.clear()
     }
   }
@@ -45,7 +48,15 @@ fn Tray.press(edit self, tool: Tool, at: Vector) {
     :ladle => @hand = Hand(:ladle, at, @paste.dish)
     :palm => @hand = Hand.grabbing(at, @paste.surface_y(at.x), @paste.dish)
     :marble => @drop_marble(at)
+    :dropper => @drip(at)
   }
+}
+
+// A drop that's let go in the air lands on the paste below.
+fn Tray.drip(edit self, pointer: Vector) {
+  landing = Vector(pointer.x, max(pointer.y, @paste.surface_y(pointer.x) + 3.0))
+  @paste.stain(@paste.dish.nearest_place_inside(landing, 1.0), @next_dye)
+  @next_dye = @next_dye.next()
 }
 
 fn Tray.drop_marble(edit self, pointer: Vector) {
