@@ -87,3 +87,5 @@ h2 { display: flex; justify-content: space-between; align-items: baseline; margi
   .tools button { flex-direction: column; gap: 0.15rem; height: 3.5rem; padding: 0; font-size: 0.8rem }
   .hint { min-height: 2lh; font-size: 0.9rem }
 }
+
+.switches { display: flex; gap: 1.25rem; margin-inline-start: auto; padding-block: 0.3rem }

@@ -1,6 +1,7 @@
 // A tray of cornstarch paste to poke, punch, scoop and roll.
 import site
 import ./toolbar { Toolbar }
+import ./controls
 import ./panel
 import ./stage { Stage }
 
@@ -11,6 +12,17 @@ view Page() {
     <header>
       <h1>"A Tray of Cornstarch"</h1>
       <p>"Solid under a quick hand. Liquid the moment you stop."</p>
+      <div class="switches">
+        <label>
+          <input
+            type="checkbox"
+            role="switch"
+            checked={controls.shows_grains}
+            on.change={controls.show_grains(checked)}
+          />
+          "See the grains"
+        </label>
+      </div>
     </header>
     <div class="play"><Stage/><Toolbar/></div>
     <aside><panel.GrainCount/></aside>

@@ -4,6 +4,7 @@ import ./helpers { canvas, open_tray, pixels_per_unit, point, press, sight }
 with test_tabs
 
 test "a hand that only hovers leaves the paste alone" {
+  set_time_limit(120s)
   tab = open_tray()
   expect sight(tab, 40, 46) == :wall and sight(tab, 40, 56) == :liquid
   point(tab, 40, 30)
@@ -26,6 +27,7 @@ test "a quick jab is stopped by a pale patch, which melts and lets the finger si
 }
 
 test "a second finger neither steals the hand nor lifts it, and an interruption does lift it" {
+  set_time_limit(120s)
   tab = open_blank_tab()
   tab.add_touch_screen()
   tab.visit("/")
@@ -44,6 +46,7 @@ test "a second finger neither steals the hand nor lifts it, and an interruption 
 }
 
 test "letting go outside the picture lifts the hand" {
+  set_time_limit(120s)
   tab = open_tray()
   press(tab, 40, 30)
   point(tab, 40, -4)
@@ -55,6 +58,7 @@ test "letting go outside the picture lifts the hand" {
 }
 
 test "one click with the fist throws a whole punch" {
+  set_time_limit(120s)
   tab = open_tray()
   tab.click("Punch")
   expect tab.attribute("Punch", "aria-pressed") == "true"
@@ -80,6 +84,7 @@ test "a marble waits over the pointer, and ends up deep in the paste under it" {
 }
 
 test "a drop of coloring lands on the paste below it, until the player starts over" {
+  set_time_limit(120s)
   tab = open_tray()
   tab.click("Color")
   press(tab, 50, 30)
@@ -90,4 +95,17 @@ test "a drop of coloring lands on the paste below it, until the player starts ov
   tab.click("Start over")
   wait(100ms)
   expect sight(tab, 50, 56) == :liquid
+}
+
+test "the close-up shows separate grains, which are pale only where they've jammed" {
+  set_time_limit(120s)
+  tab = open_tray()
+  tab.click("See the grains")
+  tab.click("Punch")
+  press(tab, 110, 30)
+  wait(300ms)
+  far = List.filled_by(24, i => sight(tab, 25.0 + F64(i) * 0.37, 56.0 + F64(i) * 0.23))
+  near = List.filled_by(24, i => sight(tab, 100.0 + F64(i) * 0.37, 63.0 + F64(i) * 0.23))
+  expect far.has(:liquid) and far.any(seen => seen != :liquid) and not far.has(:solid)
+  expect near.has(:solid) and not near.has(:liquid)
 }

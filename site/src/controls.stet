@@ -7,6 +7,7 @@ import ./play/tray { Command, Tool }
 pub var dish = if Window.size().0 < min(700, Window.size().1) { Dish.small } else { Dish.large }
 
 pub var tool = Tool.finger
+pub var shows_grains = false
 pub var pointer = Vector(@dish.middle(), 44.0)
 
 // The pointer that's down. There's only one hand, so any other is ignored until this one lifts.
@@ -16,6 +17,8 @@ var commands = List<Command>()
 
 pub fn send(command: Command) { @commands.push(command) }
 pub fn take_commands() -> List<Command> { replace(edit @commands, []) }
+
+pub fn show_grains(is_on: Bool) { @shows_grains = is_on }
 
 pub fn choose(choice: Tool) {
   if choice != @tool { let_go() }

@@ -3,6 +3,7 @@ import ./physics/dish { Dish }
 import ./physics/dye { Dye }
 import ./physics/paste { Paste }
 import ./physics/vector { Vector }
+import ./picture/close_up { CloseUp }
 import ./picture/details { Bubble, Split }
 import ./picture/field { Field }
 import ./picture/lighting
@@ -24,12 +25,14 @@ pub data Surface {
   bubbles: List<Bubble>,
 }
 
+pub type Look = smooth(Surface) | grainy(CloseUp)
+
 pub data HandSight { pose: Pose, position: Vector, tilt: F64, aim: Vector, is_held_back: Bool }
 
 pub data MarbleSight { position: Vector, angle: F64, hue: Int }
 
 pub data Frame {
-  surface: Surface,
+  look: Look,
   hand: HandSight?,
   marbles: List<MarbleSight>,
   next_marble_hue: Int,
@@ -44,10 +47,10 @@ export fn advance(edit engine: Engine, commands: [Command], ticks: Int, pointer:
   engine.tray.advance(ticks, pointer)
 }
 
-export fn frame(engine: Engine) -> Frame {
+export fn frame(engine: Engine, shows_grains: Bool) -> Frame {
   tray = engine.tray
   Frame {
-    surface: surface_of(tray.paste),
+    look: if shows_grains { :grainy(CloseUp.of(tray.paste)) } else { :smooth(surface_of(tray.paste)) },
     hand: tray.hand.map(sight_of),
     marbles: tray.marbles.map(it => MarbleSight {
       position: it.body.position,

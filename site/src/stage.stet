@@ -19,7 +19,7 @@ fn animate(canvas: HTMLCanvasElement) {
     ticks = pacer.ticks_for(now - last_frame)
     last_frame = now
     engine.advance(edit running, controls.take_commands(), ticks, controls.pointer)
-    frame = engine.frame(running)
+    frame = engine.frame(running, controls.shows_grains)
     easel.draw(frame, controls.tool, controls.pointer)
     @census = frame.census
   }

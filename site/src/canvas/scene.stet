@@ -26,20 +26,13 @@ pub fn Easel.of(canvas: HTMLCanvasElement, dish: Dish) -> Easel? {
 
 pub fn Easel.draw(self, frame: Frame, tool: Tool, pointer: Vector) {
   @fit()
-  @load_swatch(frame.surface)
   kitchen.draw_backdrop(@pen, @dish)
-  @draw_paste(frame.surface, 1.0)
-  for it in frame.marbles {
-    draw_at(@pen, it.position, 0.0, () => props.draw_marble(@pen, it.hue, it.angle))
-  }
-
-  if frame.hand is some(hand) {
-    draw_at(@pen, hand.position, -hand.tilt, () => draw_hand(@pen, hand.pose))
-  }
-
-  // A second, thinner coat veils whatever is under the surface. A palm is wholly behind the paste.
-  if frame.hand is not none or not frame.marbles.is_empty() {
-    @draw_paste(frame.surface, if frame.hand?.pose == :palm { 1.0 } else { 0.55 })
+  match frame.look {
+    :smooth(surface) => @draw_smooth(surface, frame)
+    :grainy(close_up) => {
+      draw_bodies(@pen, frame)
+      marks.draw_close_up(@pen, close_up)
+    }
   }
 
   kitchen.draw_glass(@pen, @dish)
@@ -64,6 +57,16 @@ fn Easel.fit(self) {
   @pen.set_transform(scale, 0, 0, scale, 0, 0)
   @pen.line_cap = :round
   @pen.line_join = :round
+}
+
+fn Easel.draw_smooth(self, surface: Surface, frame: Frame) {
+  @load_swatch(surface)
+  @draw_paste(surface, 1.0)
+  if frame.hand is none and frame.marbles.is_empty() { return }
+  draw_bodies(@pen, frame)
+
+  // A second, thinner coat veils whatever is under the surface. A palm is wholly behind the paste.
+  @draw_paste(surface, if frame.hand?.pose == :palm { 1.0 } else { 0.55 })
 }
 
 fn Easel.load_swatch(self, surface: Surface) {
@@ -101,6 +104,11 @@ fn Easel.draw_waiting_tool(self, tool: Tool, pointer: Vector, frame: Frame) {
     :marble => props.draw_marble(pen, frame.next_marble_hue, 0.0)
     :dropper => props.draw_dropper(pen, frame.next_dye)
   })
+}
+
+fn draw_bodies(pen: Pen, frame: Frame) {
+  for it in frame.marbles { draw_at(pen, it.position, 0.0, () => props.draw_marble(pen, it.hue, it.angle)) }
+  if frame.hand is some(hand) { draw_at(pen, hand.position, -hand.tilt, () => draw_hand(pen, hand.pose)) }
 }
 
 fn draw_hand(pen: Pen, pose: Pose) {

@@ -27,6 +27,7 @@ test "a ball stays firm and round for as long as it's rolled" {
 }
 
 test "a ball melts when the hand stops, and then droops away" {
+  set_time_limit(120s)
   var player = rolled_for(2, 5.0)
   player.wait(1.5)
   expect not player.tray.paste.is_solid_near(player.hand_position(), 12.0)

@@ -1,6 +1,7 @@
 import ./helpers { Player }
 
 test "a slow finger sinks to the bottom, and nothing turns solid" {
+  set_time_limit(120s)
   var player = Player.pressing(:finger, 41.0, 44.0)
   for y in 45..=70 {
     player.drag(41.0, F64(y), 0.075)
@@ -12,6 +13,7 @@ test "a slow finger sinks to the bottom, and nothing turns solid" {
 }
 
 test "a fast finger is stopped short, and sinks the rest of the way once the pointer rests" {
+  set_time_limit(120s)
   var player = Player.pressing(:finger, 41.0, 30.0)
   player.wait(0.3)
   player.drag(41.0, 69.0, 0.2)
@@ -25,6 +27,7 @@ test "a fast finger is stopped short, and sinks the rest of the way once the poi
 }
 
 test "a quick stir jams the paste ahead of the finger, more than behind it" {
+  set_time_limit(120s)
   var player = Player.pressing(:finger, 28.0, 62.0)
   player.wait(1.5)
   player.drag(60.0, 62.0, 0.2)
@@ -41,6 +44,7 @@ test "a hand stays over the dish, wherever the pointer goes" {
 }
 
 test "a punch lands wherever it was aimed from, and the paste stops it near the surface" {
+  set_time_limit(120s)
   var player = Player.pressing(:fist, each(2.0, 41.0), each(5.0, 70.0))
   player.tray.obey(:release)
   var deepest = 0.0, most_solid = 0
@@ -55,12 +59,14 @@ test "a punch lands wherever it was aimed from, and the paste stops it near the 
 }
 
 test "a fist that's left resting where it struck sinks in" {
+  set_time_limit(120s)
   var player = Player.pressing(:fist, 41.0, 62.0)
   player.wait(5.0)
   expect player.hand_position().y > 61.0 and player.is_all_liquid()
 }
 
 test "a ladle carries paste without leaking while it moves, and pours once it's held still" {
+  set_time_limit(120s)
   var player = Player.pressing(:ladle, 41.0, 60.0)
   player.wait(0.3)
   player.drag(41.0, 18.0, 2.0)

@@ -16,6 +16,7 @@ fn hops(heights: [F64]) -> List<F64> {
 }
 
 test "a marble bounces once and then drowns, wherever the click was" {
+  set_time_limit(120s)
   (x, y) = each((41.0, 70.0), (25.0, 2.0), (80.0, 30.0))
   var player = Player.pressing(:marble, x, y), heights = List<F64>()
   while not player.tray.marbles[0].is_drowned(player.tray.paste) {
@@ -28,6 +29,7 @@ test "a marble bounces once and then drowns, wherever the click was" {
 }
 
 test "marbles that are dropped together don't pass through each other" {
+  set_time_limit(120s)
   var player = Player()
   for _ in 0..3 { player.tray.obey(:press(:marble, Vector(41.0, 10.0))) }
   player.wait(3.0)

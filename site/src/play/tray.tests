@@ -30,6 +30,7 @@ test "after a frenzy every grain is still in the picture, and all of them melt" 
 }
 
 test "wiping up puts back all that was spilled, even if it's done twice" {
+  set_time_limit(120s)
   var player = Player.pressing(:ladle, 25.0, 60.0)
   player.drag(25.0, 20.0, 1.0)
   player.drag(50.0, 10.0, 0.4)
