@@ -89,3 +89,12 @@ h2 { display: flex; justify-content: space-between; align-items: baseline; margi
 }
 
 .switches { display: flex; gap: 1.25rem; margin-inline-start: auto; padding-block: 0.3rem }
+
+.feats small { color: var(--mist); font-size: 0.85rem; font-weight: 400 }
+.feats ul { display: grid; margin: 0 -0.5rem; padding: 0; list-style: none }
+.feats li { margin: 0 }
+.feats button { justify-content: start; width: 100%; padding-inline: 0.5rem; border-color: transparent; box-shadow: none; font-weight: 400 }
+.feats svg { color: var(--mist) }
+.feats .done, .feats .done svg { color: var(--mint) }
+
+.why p { margin: 0; color: var(--mist) }

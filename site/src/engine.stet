@@ -9,6 +9,7 @@ import ./picture/field { Field }
 import ./picture/lighting
 import ./picture/outline
 import ./play/census { Census }
+import ./play/feats { Feat }
 import ./play/hand { Hand, Pose }
 import ./play/marble
 import ./play/tray { Command, Tray }
@@ -38,6 +39,7 @@ pub data Frame {
   next_marble_hue: Int,
   next_dye: Dye,
   census: Census,
+  feats: List<Feat>,
 }
 
 export fn start(dish: Dish) -> Engine { Engine { tray: Tray(dish) } }
@@ -60,6 +62,7 @@ export fn frame(engine: Engine, shows_grains: Bool) -> Frame {
     next_marble_hue: marble.hue_of(tray.marbles_dropped),
     next_dye: tray.next_dye,
     census: Census.of(tray.paste),
+    feats: feats.happening(tray),
   }
 }
 

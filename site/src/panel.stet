@@ -1,6 +1,7 @@
 // What's beside the picture.
 import icons { Icon }
 import ./controls
+import ./play/feats { Feat }
 import ./stage
 
 pub view GrainCount() {
@@ -27,5 +28,36 @@ pub view GrainCount() {
         <Icon name={icons.rotate_ccw}/>"Start over"
       </button>
     </div>
+  </section>
+}
+
+// Choosing one of these picks up the tool for it.
+pub view ThingsToTry() {
+  <section class="feats">
+    <h2>
+      "Things to try " <small role="status">"{stage.feats_done.size} of {Feat.all.size}"</small>
+    </h2>
+    <ul>
+      for feat in Feat.all {
+        is_done = stage.feats_done.has(feat)
+        <li>
+          <button class.done={is_done} on.click={controls.choose(feat.tool)}>
+            <Icon name={if is_done { icons.circle_check } else { icons.circle }}/>
+            {feat.invitation}
+          </button>
+          if is_done { <span class="sr-only">"Done"</span> }
+        </li>
+      }
+    </ul>
+  </section>
+}
+
+pub view Explanation() {
+  <section class="why">
+    <h2>"Why does it do that?"</h2>
+    <p>
+      "Push gently, and the grains of starch slide by on a film of water. "
+      "Push hard, and they touch, lock together and push back."
+    </p>
   </section>
 }

@@ -37,7 +37,19 @@ test "on a phone the small dish fits, and paste that's flung out of it can be wi
   tab.pointer_up()
   wait(1s)
   expect figure(tab, "spilled") > 0 and tab.is_visible("1,680 grains, always")
+  expect tab.texts(css(".done")).has("Make a mess on the table")
   tab.click("Wipe up")
   wait(100ms)
   expect figure(tab, "spilled") == 0 and tab.is_visible("1,680 grains, always")
+}
+
+test "a thing to try picks up its tool, and is ticked only once it has really been done" {
+  set_time_limit(120s)
+  tab = open_tray()
+  tab.click("Crack it like plaster")
+  expect tab.texts(css("[aria-pressed=true]")) == ["Punch"] and tab.is_visible("0 of 7")
+  press(tab, 70, 30)
+  tab.pointer_up()
+  wait(2s)
+  expect tab.texts(css(".done")) == ["Crack it like plaster"] and tab.is_visible("1 of 7")
 }

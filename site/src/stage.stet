@@ -1,14 +1,16 @@
 // The canvas, and the loop that keeps it moving.
 import browser
-import ./physics/paste { grain_count }
-import ./play/census { Census }
 import ./canvas/scene { Easel }
 import ./controls
 import ./engine
 import ./pacing { Pacer }
 import ./physics/dish { scene_height }
+import ./physics/paste { grain_count }
+import ./play/census { Census }
+import ./play/feats { Feat }
 
 pub var census = Census { liquid: grain_count(controls.dish) }
+pub var feats_done = Set<Feat>()
 
 fn animate(canvas: HTMLCanvasElement) {
   easel = Easel.of(canvas, controls.dish) else return
@@ -22,6 +24,7 @@ fn animate(canvas: HTMLCanvasElement) {
     frame = engine.frame(running, controls.shows_grains)
     easel.draw(frame, controls.tool, controls.pointer)
     @census = frame.census
+    for feat in frame.feats { @feats_done.add(feat) }
   }
 }
 

@@ -1,7 +1,7 @@
 // The player's hand. It heads for the pointer, but has only so much strength, so paste can stop it.
 import ../physics/body { Body }
 import ../physics/dish { Dish }
-import ../physics/grain { tick_seconds }
+import ../physics/grain { tick_seconds, ticks_per_second }
 import ../physics/paste { Paste }
 import ../physics/vector { Vector }
 
@@ -83,6 +83,7 @@ pub fn Hand.grabbing(aim: Vector, surface_y: F64, dish: Dish) -> Hand {
 }
 
 pub fn Hand.release(edit self) { @is_held = false }
+pub fn Hand.is_settled(self) -> Bool { @age >= ticks_per_second }
 pub fn Hand.is_gone(self) -> Bool { not @is_held and @age >= least_ticks }
 
 pub fn Hand.is_held_back(self) -> Bool {
