@@ -52,7 +52,11 @@ export fn advance(edit engine: Engine, commands: [Command], ticks: Int, pointer:
 export fn frame(engine: Engine, shows_grains: Bool) -> Frame {
   tray = engine.tray
   Frame {
-    look: if shows_grains { :grainy(CloseUp.of(tray.paste)) } else { :smooth(surface_of(tray.paste)) },
+    look: if shows_grains {
+      :grainy(CloseUp.of(tray.paste))
+    } else {
+      :smooth(surface_of(tray.paste))
+    },
     hand: tray.hand.map(sight_of),
     marbles: tray.marbles.map(it => MarbleSight {
       position: it.body.position,

@@ -4,29 +4,29 @@ import ./controls
 import ./play/tray { Tool }
 
 table label(tool: Tool) -> Str {
-  :finger => "Finger"
-  :fist   => "Punch"
-  :marble => "Marble"
-  :ladle  => "Scoop"
-  :palm   => "Roll"
+  :finger  => "Finger"
+  :fist    => "Punch"
+  :marble  => "Marble"
+  :ladle   => "Scoop"
+  :palm    => "Roll"
   :dropper => "Color"
 }
 
 table icon(tool: Tool) -> icons.Drawing {
-  :finger => icons.pointer
-  :fist   => icons.hand_fist
-  :marble => icons.circle_dot
-  :ladle  => icons.soup
-  :palm   => icons.hand
+  :finger  => icons.pointer
+  :fist    => icons.hand_fist
+  :marble  => icons.circle_dot
+  :ladle   => icons.soup
+  :palm    => icons.hand
   :dropper => icons.pipette
 }
 
 table hint(tool: Tool) -> Str {
-  :finger => "Press and drag. Go slowly to sink in, or quickly to hit a wall."
-  :fist   => "Click to punch. Keep holding, low in the dish, and your fist sinks."
-  :marble => "Click to drop a marble. It gets one bounce."
-  :ladle  => "Press in the paste and lift. Hold the ladle still in the air to pour."
-  :palm   => "Hold to grab a handful, and keep making small circles. Then stop, and watch."
+  :finger  => "Press and drag. Go slowly to sink in, or quickly to hit a wall."
+  :fist    => "Click to punch. Keep holding, low in the dish, and your fist sinks."
+  :marble  => "Click to drop a marble. It gets one bounce."
+  :ladle   => "Press in the paste and lift. Hold the ladle still in the air to pour."
+  :palm    => "Hold to grab a handful, and keep making small circles. Then stop, and watch."
   :dropper => "Click to add a drop of food coloring, and then stir it in."
 }
 

@@ -107,8 +107,13 @@ fn Easel.draw_waiting_tool(self, tool: Tool, pointer: Vector, frame: Frame) {
 }
 
 fn draw_bodies(pen: Pen, frame: Frame) {
-  for it in frame.marbles { draw_at(pen, it.position, 0.0, () => props.draw_marble(pen, it.hue, it.angle)) }
-  if frame.hand is some(hand) { draw_at(pen, hand.position, -hand.tilt, () => draw_hand(pen, hand.pose)) }
+  for it in frame.marbles {
+    draw_at(pen, it.position, 0.0, () => props.draw_marble(pen, it.hue, it.angle))
+  }
+
+  if frame.hand is some(hand) {
+    draw_at(pen, hand.position, -hand.tilt, () => draw_hand(pen, hand.pose))
+  }
 }
 
 fn draw_hand(pen: Pen, pose: Pose) {

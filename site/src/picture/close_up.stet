@@ -11,7 +11,11 @@ pub data CloseUp { liquid: List<Vector>, solid: List<Vector>, chains: List<(Vect
 pub fn CloseUp.of(paste: Paste) -> CloseUp {
   var liquid = List<Vector>(), solid = List<Vector>()
   for i, grain in paste.grains {
-    if is_solid(paste.hardnesses[i]) { solid.push(grain.position) } else { liquid.push(grain.position) }
+    if is_solid(paste.hardnesses[i]) {
+      solid.push(grain.position)
+    } else {
+      liquid.push(grain.position)
+    }
   }
 
   chains = paste.bonds

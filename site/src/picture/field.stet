@@ -16,7 +16,13 @@ pub data Color { r: F64 = 0.0, g: F64 = 0.0, b: F64 = 0.0 }
 pub Color is vector
 
 // All but `density` are sums that are weighted by it.
-pub data Sample { density: F64 = 0.0, hardness: F64 = 0.0, grit: F64 = 0.0, color: Color = Color {} }
+pub data Sample {
+  density: F64 = 0.0,
+  hardness: F64 = 0.0,
+  grit: F64 = 0.0,
+  color: Color = Color {},
+}
+
 pub Sample is vector
 
 pub type Field {
