@@ -98,3 +98,15 @@ h2 { display: flex; justify-content: space-between; align-items: baseline; margi
 .feats .done, .feats .done svg { color: var(--mint) }
 
 .why p { margin: 0; color: var(--mist) }
+
+/* On a phone that's held sideways, the tools go beside the picture. */
+@media (max-height: 30rem) and (orientation: landscape) {
+  main { gap: 0.4rem; padding: 0.4rem 0.75rem }
+  h1 { font-size: 1.2rem }
+  header p { display: none }
+  .play { grid-template-columns: 1fr 9rem; gap: 0.4rem 0.75rem }
+  .stage { width: min(100%, (100dvh - 5rem) * var(--shape)) }
+  .tools { display: grid; grid-template-columns: 1fr 1fr }
+  .tools button { flex-direction: column; height: auto; padding: 0; font-size: 0.8rem }
+  .hint { grid-column: 1 / -1; font-size: 0.9rem }
+}

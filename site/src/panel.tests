@@ -53,3 +53,11 @@ test "a thing to try picks up its tool, and is ticked only once it has really be
   wait(2s)
   expect tab.texts(css(".done")) == ["Crack it like plaster"] and tab.is_visible("1 of 7")
 }
+
+test "the picture and every tool fit on a phone that's held sideways" {
+  tab = open_blank_tab()
+  tab.resize(800, 380)
+  tab.visit("/")
+  boxes = tab.bounding_boxes(css("canvas, .tools button"))
+  expect boxes.size == 7 and boxes.all(box => box.y + box.height <= 380.0)
+}

@@ -7,6 +7,9 @@ const chalk = Color { r: 1.08, g: 1.05, b: 0.96 }
 // The paste's edge is rounded off over about twice this many samples.
 const bevel = 2
 
+// The sheen is smoothed more from side to side, so that it doesn't break up over each small lump.
+const sheen_strides = [1, 2]
+
 // Returns red, green, blue and alpha for each sample.
 pub fn shade(field: Field) -> List<u8> {
   heights = relief(field)
@@ -44,7 +47,7 @@ fn to_byte(level: F64) -> u8 { u8((level * 255.0).to_int_clamped(0, 255)) }
 // How far the paste bulges toward the viewer at each sample, from 0 to 1.
 fn relief(field: Field) -> List<F64> {
   var heights = field.samples.map(sample => min(1.0, sample.density / (2.0 * edge_density)))
-  for _ in 0..2 { heights = blurred(blurred(heights, 1), field.width) }
+  for stride in sheen_strides { heights = blurred(blurred(heights, stride), field.width) }
   heights
 }
 
