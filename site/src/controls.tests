@@ -1,0 +1,55 @@
+import test_tabs { css, open_blank_tab, wait }
+import ./helpers { canvas, open_tray, pixels_per_unit, press, sight }
+
+with test_tabs
+
+// A finger that's down is veiled by the paste, and one that's been lifted hovers in front of it.
+
+test "the hand lifts when the window loses the focus, and the next press works" {
+  set_time_limit(120s)
+  tab = open_blank_tab()
+  tab.add_touch_screen()
+  tab.visit("/")
+  tab.set_frame_rate(30)
+  scale = pixels_per_unit(tab)
+  tab.finger_down(canvas(), 40.0 * scale, 66.0 * scale)
+  wait(500ms)
+  expect sight(tab, 40, 58) == :sunken_glove
+
+  tab.hide()
+  tab.show()
+  wait(100ms)
+  expect sight(tab, 40, 58) == :glove
+
+  // The first finger's lifting is never reported.
+  tab.finger_down(canvas(), 100.0 * scale, 66.0 * scale, finger: 2)
+  wait(500ms)
+  expect sight(tab, 100, 58) == :sunken_glove
+}
+
+test "the hand lifts when another tool is chosen, but not when its own is chosen again" {
+  set_time_limit(120s)
+  tab = open_tray()
+  press(tab, 40, 66)
+  wait(500ms)
+  tab.press_in("Finger", "enter")
+  wait(100ms)
+  expect sight(tab, 40, 58) == :sunken_glove
+
+  tab.press_in("Marble", "enter")
+  wait(100ms)
+  expect sight(tab, 42, 58) == :liquid and sight(tab, 40, 12) == :red
+}
+
+test "only the mouse's main button presses" {
+  set_time_limit(120s)
+  tab = open_tray()
+  tab.click("Punch")
+  tab.right_click(canvas())
+  wait(300ms)
+  expect tab.texts(css(".solid dd")) == ["0"]
+
+  tab.click(canvas())
+  wait(300ms)
+  expect tab.texts(css(".solid dd")) != ["0"]
+}
