@@ -1,5 +1,5 @@
 import test_tabs { open_blank_tab, wait }
-import ./helpers { canvas, open_tray, pixels_per_unit, point, press, sight }
+import ./helpers { canvas, open_tray, pixels_per_unit, point, press, sight, sights_across }
 
 with test_tabs
 
@@ -69,6 +69,41 @@ test "one click with the fist throws a whole punch" {
   expect [62.0, 66.0, 70.0, 74.0, 78.0].count(x => sight(tab, x, 67) == :solid) >= 3
 }
 
+test "a punch's cracks are drawn across the pale patch, until it melts" {
+  set_time_limit(120s)
+  tab = open_tray()
+  tab.click("Punch")
+  press(tab, 70, 20)
+  tab.pointer_up()
+  wait(300ms)
+  seen = sights_across(tab, 40, 100, 62)
+  expect 3 <= seen.count(it => it == :crack) < seen.count(it => it == :solid) / 4
+
+  wait(2500ms)
+  expect sights_across(tab, 40, 100, 62).count(it => it == :crack or it == :solid) == 0
+}
+
+test "a ladle is drawn tipping toward the side that it pours from" {
+  set_time_limit(120s)
+  tab = open_tray()
+  tab.click("Scoop")
+  press(tab, 70, 60)
+  for y in reverse 14..=30 {
+    point(tab, 70, F64(2 * y))
+    wait(120ms)
+  }
+
+  // Upright, it's full, and its red handle is on the right.
+  wait(200ms)
+  expect sight(tab, 70, 33) == :liquid
+  expect sights_across(tab, 70, 95, 5).has(:red) and not sights_across(tab, 35, 70, 5).has(:red)
+
+  wait(1600ms)
+  expect sights_across(tab, 35, 70, 5).has(:red) and not sights_across(tab, 70, 95, 5).has(:red)
+  expect sights_across(tab, 55, 70, 42).has(:liquid)
+  expect not sights_across(tab, 72, 85, 42).has(:liquid)
+}
+
 test "a marble waits over the pointer, and ends up deep in the paste under it" {
   set_time_limit(120s)
   tab = open_tray()
@@ -108,4 +143,7 @@ test "the close-up shows separate grains, which are pale only where they've jamm
   near = List.filled_by(24, i => sight(tab, 100.0 + F64(i) * 0.37, 63.0 + F64(i) * 0.23))
   expect far.has(:liquid) and far.any(seen => seen != :liquid) and not far.has(:solid)
   expect near.has(:solid) and not near.has(:liquid)
+
+  // The chains of force are red.
+  expect sights_across(tab, 100, 120, 66).has(:red) and not sights_across(tab, 20, 40, 66).has(:red)
 }

@@ -29,7 +29,7 @@ pub fn color(tab: BrowserTab, x: F64, y: F64) -> TestColor {
   tab.color_at(canvas(), x * scale, y * scale)
 }
 
-pub type Sight = liquid | solid | glove | sunken_glove | red | wall | other(TestColor)
+pub type Sight = liquid | solid | crack | glove | sunken_glove | red | wall | other(TestColor)
 
 // What someone would take the color at this place to be.
 pub fn sight(tab: BrowserTab, x: F64, y: F64) -> Sight {
@@ -39,7 +39,13 @@ pub fn sight(tab: BrowserTab, x: F64, y: F64) -> Sight {
   if r > 135 and g > 165 and b < 125 { return :sunken_glove }
   if r > 160 and g > 180 and b > 160 { return :solid }
   if r < 115 and g > 150 and g > b { return :liquid }
+  if g < 150 and g > r + 15 and 0 <= g - b < 15 { return :crack }
   if r > g + 60 and r > b + 30 { return :red }
   if g < 115 and b > g and b > r { return :wall }
   :other(seen)
+}
+
+// All that's seen along a level line, at four places in each unit.
+pub fn sights_across(tab: BrowserTab, left: Int, right: Int, y: F64) -> List<Sight> {
+  List.filled_by((right - left) * 4, i => sight(tab, F64(left) + F64(i) / 4.0, y))
 }

@@ -7,6 +7,15 @@ fn figure(tab: BrowserTab, name: Str) -> Int {
   tab.texts(css(".{name} dd"))[0].replace(",", "").to_int() else panic("it isn't a number")
 }
 
+// Whether each part of the bar has its figure's share of the width, to within a pixel.
+fn is_bar_to_scale(tab: BrowserTab, total: Int) -> Bool {
+  whole = tab.bounding_box(css(".bar")).width
+  ["liquid", "solid", "spilled"].all(name => {
+    width = tab.bounding_boxes(css(".bar .{name}")).sum(box => box.width)
+    (width - whole * F64(figure(tab, name)) / F64(total)).abs() < 1.0
+  })
+}
+
 test "a punch moves grains from liquid to solid and back, and the total stays put" {
   set_time_limit(120s)
   tab = open_tray()
@@ -16,9 +25,9 @@ test "a punch moves grains from liquid to solid and back, and the total stays pu
   tab.pointer_up()
   wait(300ms)
   expect 400 < figure(tab, "solid") and figure(tab, "liquid") == 3500 - figure(tab, "solid")
-  expect tab.is_visible("3,500 grains, always")
+  expect tab.is_visible("3,500 grains, always") and is_bar_to_scale(tab, 3500)
   wait(2500ms)
-  expect figure(tab, "solid") == 0
+  expect figure(tab, "solid") == 0 and is_bar_to_scale(tab, 3500)
 }
 
 test "on a phone the small dish fits, and paste that's flung out of it can be wiped up" {
@@ -37,6 +46,7 @@ test "on a phone the small dish fits, and paste that's flung out of it can be wi
   tab.pointer_up()
   wait(1s)
   expect figure(tab, "spilled") > 0 and tab.is_visible("1,680 grains, always")
+  expect is_bar_to_scale(tab, 1680)
   expect tab.texts(css(".done")).has("Make a mess on the table")
   tab.click("Wipe up")
   wait(100ms)
