@@ -1,7 +1,7 @@
 // The heavy work, which runs as Wasm. The paste stays in here, and the page gets a Frame to draw.
 import ./physics/dish { Dish }
 import ./physics/dye { Dye }
-import ./physics/paste { Paste }
+import ./physics/paste { Paste, grain_count }
 import ./physics/vector { Vector }
 import ./picture/close_up { CloseUp }
 import ./picture/details { Bubble, Split }
@@ -42,14 +42,23 @@ pub data Frame {
   feats: List<Feat>,
 }
 
-export fn start(dish: Dish) -> Engine { Engine { tray: Tray(dish) } }
+export fn start(dish: Dish) -> Engine {
+  claim result.tray.paste.grains.size == grain_count(dish)
+
+  Engine { tray: Tray(dish) }
+}
 
 export fn advance(edit engine: Engine, commands: [Command], ticks: Int, pointer: Vector) {
+  claim engine.tray.paste.grains.size == old engine.tray.paste.grains.size
+
   for command in commands { engine.tray.obey(command) }
   engine.tray.advance(ticks, pointer)
 }
 
 export fn frame(engine: Engine, shows_grains: Bool) -> Frame {
+  claim result.census == Census.of(engine.tray.paste)
+  claim result.census.total() == engine.tray.paste.grains.size
+
   tray = engine.tray
   Frame {
     look: if shows_grains {

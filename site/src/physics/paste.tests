@@ -1,3 +1,14 @@
+// Fresh paste whose first few grains have been given these places and hardnesses.
+pub fn arranged(dish: Dish, changes: [(Vector, Hardness)]) -> Paste {
+  var paste = Paste(dish)
+  for i, (position, hardness) in changes {
+    paste.grains[i].position = position
+    paste.hardnesses[i] = hardness
+  }
+
+  paste
+}
+
 fn Paste.rest(edit self, ticks: Int) {
   var nothing = List<Body>()
   for _ in 0..ticks { @tick(edit nothing) }

@@ -9,6 +9,9 @@ const least_chain_load = 9.0
 pub data CloseUp { liquid: List<Vector>, solid: List<Vector>, chains: List<(Vector, Vector)> }
 
 pub fn CloseUp.of(paste: Paste) -> CloseUp {
+  claim result.liquid.size + result.solid.size == paste.grains.size
+  claim result.solid.size == paste.solid_count()
+
   var liquid = List<Vector>(), solid = List<Vector>()
   for i, grain in paste.grains {
     if is_solid(paste.hardnesses[i]) {

@@ -7,10 +7,14 @@ pub data Census { liquid: Int = 0, solid: Int = 0, spilled: Int = 0 }
 
 pub fn Census.of(paste: Paste) -> Census {
   claim result.liquid + result.solid + result.spilled == grain_count(paste.dish)
+  claim result.spilled == paste.grains.count(grain => not paste.dish.is_under(grain.position))
+  claim result.solid == range_list(0, paste.grains.size).count(i => is_solid_in_dish(paste, i))
 
   var liquid = 0, solid = 0, spilled = 0
   for i, grain in paste.grains {
     invariant liquid + solid + spilled == i
+    invariant spilled == paste.grains[..i].count(it => not paste.dish.is_under(it.position))
+    invariant solid == range_list(0, i).count(it => is_solid_in_dish(paste, it))
 
     if not paste.dish.is_under(grain.position) {
       spilled += 1
@@ -22,6 +26,12 @@ pub fn Census.of(paste: Paste) -> Census {
   }
 
   Census { liquid, solid, spilled }
+}
+
+spec fn is_solid_in_dish(paste: Paste, i: Int) -> Bool {
+  0 <= i < paste.grains.size
+    and paste.dish.is_under(paste.grains[i].position)
+    and is_solid(paste.hardnesses[i])
 }
 
 pub fn Census.total(self) -> Int { @liquid + @solid + @spilled }
