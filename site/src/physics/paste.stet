@@ -32,6 +32,9 @@ pub type Paste {
   claim @stresses.size == @grains.size and @hardnesses.size == @grains.size
   claim @dyes.size == @grains.size
 
+  // Stress is never anything but a measure of the loads that the bonds bear now.
+  claim every i, now in @stresses { identical(now, stress.from_loads(@bonds, i)) }
+
 pub fn grain_count(dish: Dish) -> Int { dish.inner_width * rows_poured }
 
 pub fn Paste.new(dish: Dish) -> Paste {
@@ -50,6 +53,8 @@ pub fn Paste.new(dish: Dish) -> Paste {
 
 // Stacks the grains in rows, a little askew so that they don't set like a crystal.
 fn pour(dish: Dish) -> List<Grain> {
+  claim result.size == grain_count(dish)
+
   var rng = random.new(1), grains = List<Grain>(), site = 0
   while grains.size < grain_count(dish) {
     (row, column) = (site / dish.inner_width, site % dish.inner_width)
@@ -77,11 +82,22 @@ pub fn Paste.tick(edit self, edit bodies: [Body]) {
     @stresses[i].amount() > jamming_stress or now == 0 or now < (old @hardnesses)[i]
   }
 
+  // Nor does one that bears no load, whatever its speed, its hardness or its past.
+  claim every i, now in @hardnesses {
+    if stress.is_unloaded(@bonds, i) {
+      @stresses[i].amount() == 0 and (now == 0 or now < (old @hardnesses)[i])
+    }
+  }
+
+  @cracks.tick(edit @bonds, @grains, @hardnesses, @stresses)
   @bonds = bonds.relink(@bonds, @grains, @hardnesses)
   flow(edit @grains, edit @bonds, edit bodies, @dish)
   stress.measure(@bonds, edit @stresses)
   respond(edit @hardnesses, @stresses)
-  @cracks.tick(edit @bonds, @grains, @hardnesses, @stresses)
+
+  prove every i, now in @stresses { not stress.is_unloaded(@bonds, i) or now.amount() == 0 } by {
+    if stress.is_unloaded(@bonds, i) { stress.no_load_means_no_stress(@bonds, i) }
+  }
 }
 
 fn flow(edit grains: [Grain], edit links: [Bond], edit bodies: [Body], dish: Dish) {

@@ -59,3 +59,29 @@ test "a jammed patch melts away completely when it's left alone" {
   paste.rest(360)
   expect paste.hardnesses.all(hardness => hardness == 0)
 }
+
+test "a grain that's torn from a jammed patch has no stress, and melts at any speed" {
+  var paste = poked(120.0)
+  torn = paste.stresses.find_where(stress => stress.amount() > 500) else panic("none is stressed")
+  paste.grains[torn].position = Vector(41.0, 10.0)
+  paste.grains[torn].velocity = each(Vector {}, Vector(30.0, 0.0), Vector(0.0, -250.0))
+  paste.hardnesses[torn] = 1000
+  for ticks in 1..=30 {
+    paste.rest(1)
+    expect paste.stresses[torn].amount() == 0 and paste.hardnesses[torn] == 1000 - 10 * ticks
+  }
+}
+
+test "paste that flies in one piece isn't jammed by its speed" {
+  var paste = Paste(:small)
+  speed = each(-200.0, 200.0)
+  for edit grain in paste.grains {
+    grain.position.y -= 75.0
+    grain.velocity.y = speed
+  }
+
+  for _ in 0..20 {
+    paste.rest(1)
+    expect paste.hardnesses.all(hardness => hardness == 0)
+  }
+}

@@ -2,6 +2,7 @@
 import ../physics/body { Body }
 import ../physics/dish { Dish }
 import ../physics/dye { Dye }
+import ../physics/hardness
 import ../physics/paste { Paste }
 import ../physics/vector { Vector }
 import ./hand { Hand }
@@ -28,6 +29,7 @@ pub fn Tray.obey(edit self, command: Command) {
 
   // No tool can harden paste by itself. It has to push.
   claim @paste.hardnesses == old @paste.hardnesses
+  claim identical(@paste.bonds, old @paste.bonds)
 
   match command {
     :press(tool, at) => @press(tool, at)
@@ -77,6 +79,9 @@ pub fn Tray.advance(edit self, ticks: Int, pointer: Vector) {
 
 fn Tray.tick(edit self, pointer: Vector) {
   claim @paste.grains.size == old @paste.grains.size
+  claim every i, now in @paste.hardnesses {
+    now == hardness.after_tick((old @paste.hardnesses)[i], @paste.stresses[i].amount())
+  }
 
   if edit @hand is some(hand) { hand.steer(pointer, @paste) }
   for edit marble in @marbles { marble.tick(@paste) }
