@@ -75,6 +75,9 @@ pub fn relink(earlier: [Bond], grains: [Grain], hardnesses: [Hardness]) -> List<
 pub fn stays_broken(a: Hardness, b: Hardness) -> Bool { min(a, b) >= 300 }
 
 fn Bond.memory_at(self, a: Hardness, b: Hardness) -> F64 {
+  // Even the hardest paste leaks.
+  claim if @load.abs() <= 1e9 { 0.0 <= result <= 0.997 }
+
   softness = 1.0 - (hardness.fraction(a) + hardness.fraction(b)) / 2.0
   leak = liquid_leak + idle_leak / (1.0 + 5.0 * @load * @load)
   1.0 - solid_leak - leak * softness * softness * softness
@@ -111,6 +114,16 @@ inline fn Bond.pressure(self, crowding: F64) -> F64 {
 
 // Adds this step's strain to the load, and returns the pull that results.
 inline fn Bond.resist(edit self, crowding: F64) -> F64 {
+  // Only a change in the distance between the grains adds to a load. Without that, it leaks away.
+  claim if @parting_speed == 0.0
+      and 0.0 <= @memory <= 1.0
+      and 0.0 <= @closeness <= 1.0
+      and old @load.abs() <= 1e9 {
+    @load.abs() <= (old @load * @memory).abs()
+  }
+
+  claim if @is_broken { @load <= 0.0 }
+
   // A crowded grain has more bonds, which would shake it apart if each didn't grip less.
   strain = @parting_speed * @closeness * grip / at_least(restful_crowding, crowding)
   @load = at_most(@strongest_pull(), @load * @memory + strain)
