@@ -12,8 +12,13 @@ import ./vector { Vector }
 
 const rows_poured = 28
 const row_height = 0.83
-const dollop_width = 16
 const stain_radius = 5.5
+
+// A big dollop is made wider and not taller, since a tall one would splash out of the dish again.
+const least_dollop_width = 16
+const dollop_rows = 8
+const dollop_margin = 3
+const dollop_row_height = 0.9
 
 pub type Paste {
   pub readonly dish: Dish,
@@ -135,22 +140,43 @@ pub fn Paste.rinse(edit self) { @dyes.fill(:mint) }
 // Gathers the grains that are on the table or the rim into a dollop, which falls into the dish.
 pub fn Paste.wipe_up(edit self) {
   claim @grains.size == old @grains.size and @hardnesses == old @hardnesses
+  claim every grain in @grains { @dish.left() < grain.position.x < @dish.right() }
 
   gather(edit @grains, @dish)
 }
 
 fn gather(edit grains: [Grain], dish: Dish) {
-  // The dollop starts above everything else, so that it overlaps nothing.
-  var bottom = 0.0, gathered = 0
-  for grain in grains { bottom = min(bottom, grain.position.y - 2.0) }
-  for edit grain in grains {
-    if dish.left() < grain.position.x < dish.right() { continue }
-    (row, column) = (gathered / dollop_width, gathered % dollop_width - dollop_width / 2)
-    grain.position =
-      Vector(dish.middle() + F64(column) + 0.5 * F64(row % 2), bottom - F64(row) * 0.9)
-    grain.velocity = Vector {}
+  claim every grain in grains { is_between_walls(grain, dish) }
+
+  count = grains.count(grain => not is_between_walls(grain, dish))
+  width = (count / dollop_rows).clamp(least_dollop_width, dish.inner_width - 2 * dollop_margin)
+  bottom = room_overhead(grains, dish, F64(count.ceil_div(width)) * dollop_row_height)
+  var gathered = 0
+  for i in 0..grains.size {
+    invariant gathered >= 0 and every j in 0..i { is_between_walls(grains[j], dish) }
+
+    if is_between_walls(grains[i], dish) { continue }
+    (row, column) = (gathered / width, gathered % width - width / 2)
+    x = dish.middle() + F64(column) + 0.5 * F64(row % 2)
+    grains[i] = Grain { position: Vector(x, bottom - F64(row) * dollop_row_height) }
     gathered += 1
   }
+}
+
+fn is_between_walls(grain: Grain, dish: Dish) -> Bool {
+  dish.left() < grain.position.x < dish.right()
+}
+
+// The bottom of the lowest gap above the picture where a dollop this tall would overlap nothing.
+// From any higher, it would land harder.
+fn room_overhead(grains: [Grain], dish: Dish, height: F64) -> F64 {
+  var bottom = 0.0
+  levels = grains.filter(grain => is_between_walls(grain, dish)).map(grain => grain.position.y)
+  for y in reverse levels.sorted() {
+    if y > bottom - height - 2.0 { bottom = min(bottom, y - 2.0) }
+  }
+
+  bottom
 }
 
 pub fn Paste.solid_count(self) -> Int { @hardnesses.count(hardness.is_solid) }

@@ -85,3 +85,50 @@ test "paste that flies in one piece isn't jammed by its speed" {
     expect paste.hardnesses.all(hardness => hardness == 0)
   }
 }
+
+// Moves grains from the top of the pool to the table, half on each side.
+fn Paste.spill(edit self, count: Int) {
+  for i in 0..count {
+    (row, column) = (F64(i / 18), F64(i / 2 % 9))
+    x = if i % 2 == 0 { 0.5 + column } else { @dish.scene_width() - 0.5 - column }
+    @grains[@grains.size - 1 - i].position = Vector(x, 75.5 - 0.83 * row)
+  }
+}
+
+// The table holds about 850 grains. Any more run back over the rim.
+test "a spill of any size lands in the dish and melts, even with a drop still high in the air" {
+  set_time_limit(120s)
+  (dish, count) = each((Dish.small, 260), (Dish.small, 660), (Dish.small, 900), (Dish.large, 900))
+  var paste = Paste(dish)
+  paste.spill(count)
+  paste.grains[0].position = Vector(paste.dish.middle(), -120.0)
+  paste.wipe_up()
+  paste.rest(600)
+
+  // The drop itself is fast enough to glance off the jammed pool, and make a new spill.
+  expect paste.grains[1..].all(grain => dish.is_under(grain.position) and grain.position.y > 38.0)
+  expect paste.hardnesses.all(hardness => hardness == 0)
+}
+
+type Heights = List<u8> where it.size <= 20
+
+test "wiping up moves only what's spilled, and to where it overlaps nothing" (
+  count: u8,
+  heights: Heights,
+) {
+  var paste = Paste(:small)
+  paste.spill(2 * Int(count))
+  for i, height in heights {
+    paste.grains[i].position = Vector(41.0, 10.0 - F64(height) / 4.0)
+  }
+
+  before = copy paste.grains
+  paste.wipe_up()
+
+  kept = before.size - 2 * Int(count)
+  expect paste.grains[..kept] == before[..kept]
+  for grain in paste.grains[kept..] {
+    expect not before[..heights.size].any(other => other.position.is_within(1.85, grain.position))
+    expect grain.position.y <= 0.0
+  }
+}
