@@ -182,13 +182,24 @@ fn room_overhead(grains: [Grain], dish: Dish, height: F64) -> F64 {
 pub fn Paste.solid_count(self) -> Int { @hardnesses.count(hardness.is_solid) }
 
 // The top of the pool around x. It's the lowest place where the grains thin out, so paste that's in
-// the air doesn't count, and nor does a trickle.
-pub fn Paste.surface_y(self, x: F64) -> F64 {
+// the air doesn't count, and nor does a trickle. The `discs` count as the grains that they
+// displace, or a row of them on the floor would be taken for the top.
+pub fn Paste.surface_y(self, x: F64, discs: [Body]) -> F64 {
   middle = @dish.nearest_place_inside(Vector(x, 0.0), 12.0).x
   var layers = [0; 40]
   for grain in @grains {
     if (grain.position.x - middle).abs() < 12.0 {
       layers[((floor_y - grain.position.y) / 2.0).to_int_clamped(0, 39)] += 1
+    }
+  }
+
+  for disc in discs {
+    for layer in 0..layers.size {
+      rise = floor_y - 2.0 * F64(layer) - 1.0 - disc.position.y
+      half_chord = max(0.0, disc.radius * disc.radius - rise * rise).sqrt()
+      offset = disc.position.x - middle
+      width = min(12.0, offset + half_chord) - max(-12.0, offset - half_chord)
+      layers[layer] += (width * 58.0 / 24.0).to_int_clamped(0, 58)
     }
   }
 

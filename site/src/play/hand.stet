@@ -2,7 +2,6 @@
 import ../physics/body { Body }
 import ../physics/dish { Dish }
 import ../physics/grain { tick_seconds, ticks_per_second }
-import ../physics/paste { Paste }
 import ../physics/vector { Vector }
 
 // `strength` is the greatest impulse that the arm gives in one tick.
@@ -92,13 +91,13 @@ pub fn Hand.is_held_back(self) -> Bool {
     and not @aim.is_within(@pose.radius + 3.0, @body.position)
 }
 
-// Takes one tick's push toward the pointer.
-pub fn Hand.steer(edit self, pointer: Vector, paste: Paste) {
+// Takes one tick's push toward the pointer. `surface_y` is the top of the pool where the hand is.
+pub fn Hand.steer(edit self, pointer: Vector, surface_y: F64, dish: Dish) {
   aim = if @is_held { pointer } else { @aim }
   @pace += ((aim - @aim).length() / tick_seconds - @pace) * 0.1
   @aim = aim
   @age += 1
-  is_raised = @is_raised(paste)
+  is_raised = @is_raised(surface_y)
   @ticks_clear = if @body.contacts > 0 and not is_raised { 0 } else { @ticks_clear + 1 }
   if @pose == :ladle {
     @tip(is_raised and @body.contacts > 0 and @pace < gentle_speed)
@@ -109,16 +108,14 @@ pub fn Hand.steer(edit self, pointer: Vector, paste: Paste) {
     return @push_toward(Vector(0.0, punch_speed), top_speed)
   }
 
-  target = paste.dish.nearest_place_inside(
-    Vector(aim.x, min(aim.y, @lowest_y)),
-    @pose.radius + glass_clearance,
-  )
+  target =
+    dish.nearest_place_inside(Vector(aim.x, min(aim.y, @lowest_y)), @pose.radius + glass_clearance)
   @push_toward((target - @body.position) * 18.0, @urgency())
 }
 
 // Whether it's above the pool, so that any paste it touches is paste that it carries.
-pub fn Hand.is_raised(self, paste: Paste) -> Bool {
-  @body.position.y + @pose.radius < paste.surface_y(@body.position.x) - 1.0
+fn Hand.is_raised(self, surface_y: F64) -> Bool {
+  @body.position.y + @pose.radius < surface_y - 1.0
 }
 
 fn Hand.tip(edit self, is_poised: Bool) {

@@ -1,13 +1,15 @@
-// In the small dish, the middle is at x = 41, the surface near y = 51 and the floor at y = 74.4.
+// The middle is at x = 41 in the small dish, and 73.5 in the large. In both, the surface is near
+// y = 51 and the floor is at y = 74.4.
+import ../physics/dish { Dish }
 import ../physics/hardness
 import ../physics/vector { Vector }
 import ./tray { Tool, Tray }
 
-// Someone at the small dish, which has had a moment to settle.
+// Someone at a dish that has had a moment to settle.
 pub data Player { tray: Tray }
 
-pub fn Player.new() -> Player {
-  var player = Player { tray: Tray(:small) }
+pub fn Player.new(dish: Dish = :small) -> Player {
+  var player = Player { tray: Tray(dish) }
   player.wait(0.5)
   player
 }

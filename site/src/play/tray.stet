@@ -46,17 +46,19 @@ pub fn Tray.obey(edit self, command: Command) {
 fn Tray.press(edit self, tool: Tool, at: Vector) {
   match tool {
     :finger => @hand = Hand(:finger, at, @paste.dish)
-    :fist => @hand = Hand.punching(at, @paste.surface_y(at.x), @paste.dish)
+    :fist => @hand = Hand.punching(at, @surface_y(at.x), @paste.dish)
     :ladle => @hand = Hand(:ladle, at, @paste.dish)
-    :palm => @hand = Hand.grabbing(at, @paste.surface_y(at.x), @paste.dish)
+    :palm => @hand = Hand.grabbing(at, @surface_y(at.x), @paste.dish)
     :marble => @drop_marble(at)
     :dropper => @drip(at)
   }
 }
 
+fn Tray.surface_y(self, x: F64) -> F64 { @paste.surface_y(x, @marbles.map(marble => marble.body)) }
+
 // A drop that's let go in the air lands on the paste below.
 fn Tray.drip(edit self, pointer: Vector) {
-  landing = Vector(pointer.x, max(pointer.y, @paste.surface_y(pointer.x) + 3.0))
+  landing = Vector(pointer.x, max(pointer.y, @surface_y(pointer.x) + 3.0))
   @paste.stain(@paste.dish.nearest_place_inside(landing, 1.0), @next_dye)
   @next_dye = @next_dye.next()
 }
@@ -83,7 +85,11 @@ fn Tray.tick(edit self, pointer: Vector) {
     now == hardness.after_tick((old @paste.hardnesses)[i], @paste.stresses[i].amount())
   }
 
-  if edit @hand is some(hand) { hand.steer(pointer, @paste) }
+  if @hand?.body.position is some(place) {
+    surface_y = @surface_y(place.x)
+    if edit @hand is some(hand) { hand.steer(pointer, surface_y, @paste.dish) }
+  }
+
   for edit marble in @marbles { marble.tick(@paste) }
 
   var bodies = @bodies()

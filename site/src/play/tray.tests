@@ -52,3 +52,27 @@ test "starting over takes the marbles out, and wiping up leaves them in" {
   player.tray.obey(:start_over)
   expect player.tray.marbles.is_empty()
 }
+
+test "the tools still find the surface when there's a row of marbles on the bottom" {
+  set_time_limit(120s)
+  var player = Player()
+  for x in [32.0, 38.0, 44.0, 50.0] { player.tray.obey(:press(:marble, Vector(x, 10.0))) }
+  for edit marble in player.tray.marbles { marble.body.position.y = 71.7 }
+  player.wait(2.0)
+  expect player.tray.marbles.all(marble => marble.body.position.y > 70.0)
+
+  // A punch starts well above the paste, a grab just under its top, and a drop lands on it.
+  player.tray.obey(:press(:fist, Vector(41.0, 20.0)))
+  expect 25.0 < player.hand_position().y < 31.0
+  player.tray.obey(:press(:palm, Vector(41.0, 20.0)))
+  expect 56.0 < player.hand_position().y < 62.0
+  player.tray.obey(:press(:dropper, Vector(41.0, 20.0)))
+  paste = player.tray.paste
+  expect paste.dyes.has(:pink)
+  for i, dye in paste.dyes { expect dye == :mint or paste.grains[i].position.y < 60.0 }
+
+  // A ladle that's resting in the pool has nothing to pour.
+  player.tray.obey(:press(:ladle, Vector(41.0, 54.0)))
+  player.wait(1.0)
+  expect player.tray.hand?.tilt == 0.0
+}
