@@ -208,6 +208,10 @@ pub fn Paste.surface_y(self, x: F64, discs: [Body]) -> F64 {
 }
 
 pub fn Paste.is_solid_near(self, point: Vector, distance: F64) -> Bool {
+  claim result == any i, grain in @grains {
+    hardness.is_solid(@hardnesses[i]) and grain.position.is_within(distance, point)
+  }
+
   for i, grain in @grains {
     if hardness.is_solid(@hardnesses[i]) and grain.position.is_within(distance, point) {
       return true

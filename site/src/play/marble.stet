@@ -1,6 +1,6 @@
 // A marble lands fast enough to jam the paste, and bounces. Then it lands too slowly, and drowns.
 import ../physics/body { Body }
-import ../physics/dish { Dish }
+import ../physics/dish { Dish, rim_y }
 import ../physics/grain { gravity, tick_seconds }
 import ../physics/paste { Paste }
 import ../physics/vector { Vector }
@@ -40,6 +40,13 @@ pub fn Marble.new(pointer: Vector, dish: Dish, number: Int) -> Marble {
 pub fn hue_of(number: Int) -> Int { hues[number.floor_mod(hues.size)] }
 
 pub fn Marble.tick(edit self, paste: Paste) {
+  // A marble is thrown at most once, and only off solid paste. At all other times it just falls.
+  claim @bounces >= old @bounces
+  claim if @bounces > old @bounces { paste.is_solid_near(@body.position, marble_radius + 3.0) }
+  claim if @bounces == old @bounces {
+    identical(@body.velocity.y, old @body.velocity.y + gravity * tick_seconds)
+  }
+
   @body.velocity.y += gravity * tick_seconds
   @angle += (@body.velocity.x / marble_radius + @body.velocity.y * 0.05) * tick_seconds
   @fastest_fall = max(@fastest_fall * 0.99, @body.velocity.y)
@@ -52,7 +59,11 @@ pub fn Marble.tick(edit self, paste: Paste) {
   }
 }
 
+// Another marble may be lying on this one, so any paste between it and the rim counts as cover.
 pub fn Marble.is_drowned(self, paste: Paste) -> Bool {
-  overhead = @body.position - Vector(0.0, marble_radius + 2.0)
-  paste.grains.count(grain => grain.position.is_within(2.0, overhead)) >= 9
+  top = @body.position - Vector(0.0, marble_radius)
+  cover = paste.grains.count(
+    grain => (grain.position.x - top.x).abs() < 2.0 and rim_y < grain.position.y < top.y
+  )
+  @body.contacts > 0 and cover >= 11
 }

@@ -21,6 +21,7 @@ pub type Tray {
   pub readonly marbles_dropped: Int = 0,
   pub readonly next_dye: Dye = :pink,
 }
+  claim @marbles.size <= most_marbles
 
 pub fn Tray.new(dish: Dish) -> Tray { Tray { paste: Paste(dish) } }
 
