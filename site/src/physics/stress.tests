@@ -37,7 +37,7 @@ fn plain_stress(links: [Link], grain: Int) -> F64 {
   }
 
   gap = max(0.0, (xx + yy) * (xx + yy) - 4.0 * (xx * yy - xy * xy)).sqrt()
-  10.0 * gap / F64(patch.size)
+  min(10.0 * gap / F64(patch.size), 65535.0)
 }
 
 test "the stress is the mean shear on a grain and its neighbors" (drawn: List<Link>, stale: i16) {
