@@ -138,12 +138,15 @@ test "the close-up shows separate grains, which are pale only where they've jamm
   tab.click("See the grains")
   tab.click("Punch")
   press(tab, 110, 30)
-  wait(300ms)
+
+  // The chains of force are red, and are thickest while the fist is still being stopped.
+  wait(200ms)
+  expect sights_across(tab, 100, 120, 66).count(it => it == :red) > 10
+  expect not sights_across(tab, 20, 40, 66).has(:red)
+
+  wait(100ms)
   far = List.filled_by(24, i => sight(tab, 25.0 + F64(i) * 0.37, 56.0 + F64(i) * 0.23))
   near = List.filled_by(24, i => sight(tab, 100.0 + F64(i) * 0.37, 63.0 + F64(i) * 0.23))
   expect far.has(:liquid) and far.any(seen => seen != :liquid) and not far.has(:solid)
   expect near.has(:solid) and not near.has(:liquid)
-
-  // The chains of force are red.
-  expect sights_across(tab, 100, 120, 66).has(:red) and not sights_across(tab, 20, 40, 66).has(:red)
 }

@@ -24,6 +24,11 @@ const damping = 0.15
 const tensile_strength = 350.0
 const slack_closeness = 0.62
 
+// A bond that pulls this hard also takes this share of its grains' circling away in each step. The
+// load is well under the 10 that jams a pair, so a spin is slowed until it can keep nothing hard.
+const taut_load = 4.0
+const taut_friction = 0.002
+
 // The share of a bond's load that leaks away in one step.
 const liquid_leak = 0.18
 const solid_leak = 0.004
@@ -97,7 +102,18 @@ pub fn exert(edit bonds: [Bond], edit grains: [Grain]) {
     impulse = bond.direction * (bond.resist(crowding) - bond.pressure(crowding))
     grains[bond.a].velocity += impulse
     grains[bond.b].velocity -= impulse
+    if bond.load > taut_load { bond.brake(edit grains) }
   }
+}
+
+// Grains that circle each other move in straight steps, which their bond takes for stretching. So a
+// crumb that spins fast enough pulls itself tighter and spins faster. Without this, nothing would
+// slow it, and it would stay hard with no hand on it.
+fn Bond.brake(self, edit grains: [Grain]) {
+  across = @direction.perpendicular()
+  drag = across * ((grains[@b].velocity - grains[@a].velocity).dot(across) * taut_friction)
+  grains[@a].velocity += drag
+  grains[@b].velocity -= drag
 }
 
 inline fn Bond.measure(edit self, a: Grain, b: Grain) {

@@ -132,3 +132,38 @@ test "wiping up moves only what's spilled, and to where it overlaps nothing" (
     expect grain.position.y <= 0.0
   }
 }
+
+// How many ticks a hard crumb takes to melt, if it's spinning in empty space. It gets five seconds.
+fn ticks_to_melt(radius: F64, spin: F64) -> Int? {
+  var grains = List<Grain>(), links = List<Bond>()
+  for row in -3..=3 {
+    for column in -3..=3 {
+      offset = Vector(F64(column) + 0.5 * F64(row.floor_mod(2)), F64(row) * 0.87) * 0.9
+      if offset.length() >= radius { continue }
+      grains.push(Grain { position: offset + 40.0, velocity: offset.perpendicular() * spin })
+    }
+  }
+
+  var stresses = List.filled(grains.size, Stress {})
+  var hardnesses: List<Hardness> = List.filled(grains.size, 1000)
+  for tick in 1..=600 {
+    links = bonds.relink(links, grains, hardnesses)
+    for _ in 0..steps_per_tick {
+      bonds.exert(edit links, edit grains)
+      for edit it in grains { it.position += it.velocity * grain.step_seconds }
+    }
+
+    stress.measure(links, edit stresses)
+    respond(edit hardnesses, stresses)
+    if hardnesses.all(hardness => hardness == 0) { return tick }
+  }
+
+  none
+}
+
+// This one used to wind itself up, and stay hard for good.
+expect ticks_to_melt(1.0, 60.0) is not none
+
+test "a spinning crumb melts, whatever its size and spin" (spin: i8) {
+  expect ticks_to_melt(each(1.0, 1.7, 2.0, 2.5), F64(spin)) is not none
+}
