@@ -3,13 +3,14 @@ import ./census { Census }
 import ./helpers { Player }
 
 // Five seconds of a child with every tool, who doesn't always let go or keep to the picture.
-fn after_frenzy(seed: Int) -> Player {
-  var player = Player(), rng = random.new(seed)
+fn after_frenzy(dish: Dish, seed: Int) -> Player {
+  var player = Player(dish), rng = random.new(seed)
+  width = dish.scene_width()
   for _ in 0..12 {
     tool = Tool.all[rng.below(Tool.all.size)]
-    player.tray.obey(:press(tool, Vector(rng.float() * 82.0, 40.0 + rng.float() * 44.0)))
+    player.tray.obey(:press(tool, Vector(rng.float() * width, 40.0 + rng.float() * 44.0)))
     for _ in 0..3 {
-      player.drag(rng.float() * 140.0 - 30.0, rng.float() * 140.0 - 30.0, 0.14)
+      player.drag(rng.float() * (width + 58.0) - 30.0, rng.float() * 140.0 - 30.0, 0.14)
     }
 
     if rng.float() < 0.7 { player.tray.obey(:release) }
@@ -19,14 +20,53 @@ fn after_frenzy(seed: Int) -> Player {
   player
 }
 
+// Waits until nothing is hard, flying or out of the picture, and returns false if that takes
+// longer.
+fn Player.settles_within(edit self, seconds: Int) -> Bool {
+  width = @tray.paste.dish.scene_width()
+  for _ in 0..4 * seconds {
+    @wait(0.25)
+    has_landed = @tray.marbles.all(marble => 40.0 < marble.body.position.y < 74.4)
+      and @tray.paste.grains.all(grain => {
+        Vector { x, y } = grain.position
+        0.0 < x < width and 0.0 < y < 76.0 and grain.velocity.length() < 30.0
+      })
+
+    if has_landed and @is_all_liquid() and @tray.paste.cracks.all.is_empty() { return true }
+  }
+
+  false
+}
+
 test "after a frenzy every grain is still in the picture, and all of them melt" {
   set_time_limit(120s)
-  var player = after_frenzy(each(1..=4))
+
+  // In the large dish, seed -1 once left a crumb spinning.
+  (dish, seed) =
+    each((Dish.small, 1), (Dish.small, 2), (Dish.small, 3), (Dish.small, 4), (Dish.large, -1))
+  var player = after_frenzy(dish, seed)
   expect not player.is_all_liquid()
   player.wait(8.0)
   expect player.is_all_liquid() and player.tray.paste.cracks.all.is_empty()
   places = player.tray.paste.grains.map(grain => grain.position)
-  expect places.count(place => 0.0 < place.x < 82.0 and 0.0 < place.y < 76.0) == 1680
+  expect places.count(place => 0.0 < place.x < dish.scene_width() and 0.0 < place.y < 76.0)
+    == if dish == :small { 1680 } else { 3500 }
+}
+
+// Each run takes seconds, so the gate tries only these. slow/frenzies.sh lifts the limit.
+type Seed = Int where 10 <= it < 22
+
+test "any frenzy melts, and then one wipe leaves all the paste liquid in the dish" (
+  dish: Dish,
+  seed: Seed,
+) {
+  set_time_limit(120s)
+  var player = after_frenzy(dish, seed)
+  expect player.settles_within(8)
+
+  player.tray.obey(:wipe_up)
+  expect player.settles_within(5)
+  expect Census.of(player.tray.paste) == Census { liquid: if dish == :small { 1680 } else { 3500 } }
 }
 
 test "wiping up puts back all that was spilled, even if it's done twice" {
