@@ -1,5 +1,5 @@
 import test_tabs { BrowserTab, css, open_blank_tab, wait }
-import ./helpers { open_tray, point, press }
+import ./helpers { open_tray, point, press, sights_across }
 
 with test_tabs
 
@@ -38,6 +38,11 @@ test "on a phone the small dish fits, and paste that's flung out of it can be wi
   tab.set_frame_rate(30)
   wait(100ms)
   expect not tab.overflows_horizontally(css("html"))
+
+  // This coloring is still there after the wipe.
+  tab.click("Color")
+  press(tab, 55, 70)
+  tab.pointer_up()
   tab.click("Roll")
   press(tab, 25, 20)
   wait(1s)
@@ -51,6 +56,7 @@ test "on a phone the small dish fits, and paste that's flung out of it can be wi
   tab.click("Wipe up")
   wait(100ms)
   expect figure(tab, "spilled") == 0 and tab.is_visible("1,680 grains, always")
+  expect sights_across(tab, 11, 71, 70).has(:red)
 }
 
 test "a thing to try picks up its tool, and is ticked only once it has really been done" {

@@ -80,3 +80,12 @@ test "a ladle carries paste without leaking while it moves, and pours once it's 
   player.wait(6.0)
   expect player.grains_above(35.0) < 30
 }
+
+test "a hand that's let go stays where it was, and is gone a moment later" {
+  var player = Player.pressing(:finger, 30.0, 20.0)
+  player.tray.obey(:release)
+  player.drag(60.0, 20.0, 0.25)
+  expect player.hand_position() == Vector(30.0, 20.0)
+  player.wait(0.1)
+  expect player.tray.hand is none
+}

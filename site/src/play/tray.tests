@@ -1,4 +1,5 @@
 import random
+import ../physics/paste { arranged }
 import ./census { Census }
 import ./helpers { Player }
 
@@ -115,4 +116,19 @@ test "the tools still find the surface when there's a row of marbles on the bott
   player.tray.obey(:press(:ladle, Vector(41.0, 54.0)))
   player.wait(1.0)
   expect player.tray.hand?.tilt == 0.0
+}
+
+test "both chores put a spill back, and only starting over takes out the coloring" {
+  var tray = Tray { paste: arranged(:small, [(Vector(5.0, 75.5), 0)]) }
+  tray.obey(:press(:dropper, Vector(41.0, 60.0)))
+  expect Census.of(tray.paste).spilled == 1
+  chore = each(Command.wipe_up, Command.start_over)
+  tray.obey(chore)
+  expect Census.of(tray.paste).spilled == 0 and tray.paste.dyes.has(:pink) == (chore == :wipe_up)
+}
+
+test "each drop of coloring is the next color" {
+  var player = Player()
+  for x in [20.0, 34.0, 48.0, 62.0] { player.tray.obey(:press(:dropper, Vector(x, 60.0))) }
+  expect Dye.all.all(dye => player.tray.paste.dyes.has(dye))
 }
