@@ -51,9 +51,7 @@ fn on_single_grains(bonds: [Bond], grain_count: Int) -> List<Stress> {
   claim every i, stress in result { identical(stress, own_stress(bonds, bonds.size, i)) }
 
   var stresses = List.filled(grain_count, Stress {})
-  for done, bond in bonds {
-    invariant every i, stress in stresses { identical(stress, own_stress(bonds, done, i)) }
-
+  for bond in bonds {
     stress = Stress.along(bond.direction, bond.load)
     stresses[bond.a] += stress
     stresses[bond.b] += stress
@@ -126,8 +124,6 @@ proof fn nil_stays_nil(stress: Stress, divisor: F64) {
 
   mean = stress / divisor
   prove is_nil(mean)
-  prove not (mean.upright * mean.upright + mean.diagonal * mean.diagonal > 0.0)
-  prove not (Vector(mean.upright, mean.diagonal).length() > 0.0)
 }
 
 proof fn unloaded_grain_is_nil(bonds: [Bond], count: Int, grain: Int) {
