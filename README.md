@@ -23,22 +23,31 @@ Choose a tool, and use it with a mouse or a finger.
 ## The rules that it keeps
 
 **The number of grains never changes.**
-- Proved: no tool, button or passing of time adds or removes a grain. The liquid, solid and spilled counts always add up to the number that was poured.
-- Only tested: that every grain comes back into the picture after rough play, that each is counted under the right heading, and that the page shows those counts.
+- Proved: no tool, button or passing of time adds or removes a grain. In every frame, each grain is counted once: as spilled if the dish isn't under it, however hard it is, and otherwise as solid or liquid by its hardness. The close-up is given every grain to draw. A wipe leaves every grain between the dish's walls, or above that space.
+- Only tested: telling whether the dish is under a grain, that none goes through the glass, that all come back into the picture after rough play, that a wiped spill lands without splashing out again, and that the page's figures and bar show the counts. A wipe doesn't catch a drop that's still flying over the dish, and that may yet spill.
 
 **A patch hardens only from the stress that it's under.**
-- Proved: in each tick, a grain's new hardness depends only on its old hardness and its measured stress. It rises only if that stress is over the jamming threshold, and twice the threshold always hardens it until it's fully hard. No tool or button sets hardness directly.
-- Only tested: measuring the stress, which is the shear on a grain and its neighbors. So it's tests that show that a slow finger jams nothing and a quick one does.
+- Proved: in each tick, a grain's new hardness depends only on its old hardness and its stress. It rises only if that stress is over the jamming threshold, and twice the threshold always hardens it until it's fully hard. No tool or button sets a hardness or a load directly.
+- Proved: a grain's stress is always worked out from the present loads on it and on the grains that it's bonded to, and from nothing else. If they bear no load, it has no stress and softens, whatever its speed, its hardness or its past.
+- Only tested: that this formula is the shear, against a plain model; which grains are bonded; and how pushing turns into load. So it's tests that show that a slow finger jams nothing and a quick one does.
 
 **It always softens once the stress is gone.**
 - Proved: a hard grain softens in every tick that its stress isn't over the threshold, and 100 such ticks in a row (five sixths of a simulated second) leave it wholly liquid.
-- Only tested: that the stress itself dies away when the paste is left alone.
+- Only tested: that the loads, and so the stress, die away when the paste is left alone. That's tried on spinning crumbs, and after five-second frenzies in both dishes, which have to melt within eight seconds. The proofs cover just two pieces of it: every bond leaks some of its load, and gains none in a step when its grains neither part nor close. Both leave out loads over a billion.
 
-The rest is only tested: cracking and healing, the ladle, the ball, the marbles, the things to try, the pointer and what's drawn. It isn't proved that the simulation is stable, or that it never panics.
+**A marble bounces once, and then drowns.**
+- Proved: a marble is thrown back up at most once, and only when there's solid paste beside it. The tray never holds more than twelve.
+- Only tested, in both dishes: that a marble which falls freely into a full, calm pool does bounce, and that all twelve drown, even when they're dropped on one spot.
+- The bounce isn't promised to a marble whose fall is broken by another marble or by the hand. It may land too gently to jam the paste, and then it just sinks. Marbles can also knock each other up again, which isn't counted as a bounce.
+
+The rest is only tested: cracking and healing, the ladle, the ball, the coloring, the things to try, the pointer and what's drawn. Drawing is checked by the colors at chosen places, so a glove's shape, the dotted line to the pointer, the bubbles and the kitchen aren't checked. It isn't proved that the simulation is stable, or that it never panics: indexes and conversions that the compiler can't prove are checked at run time.
+
+    stet prove --thorough && stet test --thorough    # the proofs and tests, with 29 frenzies
+    slow/frenzies.sh                                 # 200 more, for after a change to the physics
 
 ## How it works
 
-Neighboring grains share a bond that remembers its load. In liquid the load leaks away at once, and in jammed paste it stays. More load means more stress and so more hardness, which is why a patch spreads. Two things are helped along: a crack is steered through solid paste, breaking the bonds that it crosses, and a marble that solid paste has stopped is thrown back up, once.
+Neighboring grains share a bond that remembers its load. In liquid the load leaks away at once, and in jammed paste it stays. More load means more stress and so more hardness, which is why a patch spreads. Two things are helped along: a crack is steered through solid paste, breaking the bonds that it crosses, and a marble that solid paste has stopped is thrown back up, once. A taut bond also brakes its grains' circling a little, or a fast-spinning crumb would keep itself hard.
 
 | In site/src | What it has |
 |-|-|
