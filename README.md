@@ -23,7 +23,7 @@ Choose a tool, and use it with a mouse or a finger.
 ## The rules that it keeps
 
 **The number of grains never changes.**
-- Proved: no tool, button or passing of time adds or removes a grain. In every frame, each grain is counted once: as spilled if the dish isn't under it, however hard it is, and otherwise as solid or liquid by its hardness. The close-up is given every grain to draw. A wipe leaves every grain between the dish's walls, or above that space.
+- Proved: no tool, button or passing of time adds or removes a grain. In every frame, each grain is counted once: as spilled if the dish isn't under it, however hard it is, and otherwise as solid or liquid by its hardness. The close-up is given that many grains to draw. A wipe leaves every grain between the dish's walls, or above that space.
 - Only tested: telling whether the dish is under a grain, that none goes through the glass, that all come back into the picture after rough play, that a wiped spill lands without splashing out again, and that the page's figures and bar show the counts. A wipe doesn't catch a drop that's still flying over the dish, and that may yet spill.
 
 **A patch hardens only from the stress that it's under.**
@@ -33,7 +33,7 @@ Choose a tool, and use it with a mouse or a finger.
 
 **It always softens once the stress is gone.**
 - Proved: a hard grain softens in every tick that its stress isn't over the threshold, and 100 such ticks in a row (five sixths of a simulated second) leave it wholly liquid.
-- Only tested: that the loads, and so the stress, die away when the paste is left alone. That's tried on spinning crumbs, and after five-second frenzies in both dishes, which have to melt within eight seconds. The proofs cover just two pieces of it: every bond leaks some of its load, and gains none in a step when its grains neither part nor close. Both leave out loads over a billion.
+- Only tested: that the loads, and so the stress, die away when the paste is left alone. That's tried on spinning crumbs, and after five-second frenzies in both dishes, which have to melt within eight seconds. The proofs cover just two pieces of it, for loads up to a billion: the share of its load that a bond keeps in each step is under one, and it keeps no more than that while its grains are measured as neither parting nor closing. Measuring them, and joining those pieces, is only tested.
 
 **A marble bounces once, and then drowns.**
 - Proved: a marble is thrown back up at most once, and only when there's solid paste beside it. The tray never holds more than twelve.
