@@ -35,3 +35,14 @@ test "a ball melts when the hand stops, and then droops away" {
   player.wait(5.0)
   expect held_within(12.0, player) < 20
 }
+
+test "a handful that's grabbed by a double click is lifted out, and droops away" {
+  set_time_limit(120s)
+  var player = Player.pressing(:palm, 41.0, 60.0)
+  player.wait(0.1)
+  player.tray.obey(:release)
+  player.wait(0.1)
+  player.tray.obey(:press(:palm, Vector(41.0, 60.0)))
+  player.wait(7.0)
+  expect held_within(12.0, player) < 20
+}
