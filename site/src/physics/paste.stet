@@ -14,6 +14,9 @@ const rows_poured = 28
 const row_height = 0.83
 const stain_radius = 5.5
 
+// The top of the pool, when all the paste is lying level in the dish.
+pub const full_pool_y = floor_y - F64(rows_poured) * row_height
+
 // A big dollop is made wider and not taller, since a tall one would splash out of the dish again.
 const least_dollop_width = 16
 const dollop_rows = 8

@@ -2,6 +2,7 @@
 import ../physics/body { Body }
 import ../physics/dish { Dish }
 import ../physics/grain { tick_seconds, ticks_per_second }
+import ../physics/paste { full_pool_y }
 import ../physics/vector { Vector }
 
 // `strength` is the greatest impulse that the arm gives in one tick.
@@ -77,7 +78,9 @@ pub fn Hand.grabbing(aim: Vector, surface_y: F64, dish: Dish) -> Hand {
   var hand = Hand(:palm, Vector(aim.x, surface_y + Pose.palm.radius - 1.0), dish)
   hand.aim = aim
   hand.body.shape = :ring
-  hand.lowest_y = surface_y - palm_height
+
+  // The surface may be the bottom of a hole, which will soon fill in.
+  hand.lowest_y = min(surface_y, full_pool_y) - palm_height
   hand
 }
 
