@@ -1,3 +1,4 @@
+import ../physics/vector { Vector }
 import ./helpers { Player }
 
 // All that happens while the pointer goes through these places, each after so many seconds.
@@ -39,4 +40,22 @@ test "a marble hasn't drowned until the paste has closed over it" {
   set_time_limit(120s)
   expect not feats_of(:marble, (41, 25), [(41, 25, 1.6)]).has(:drown)
   expect feats_of(:marble, (41, 25), [(41, 25, 5)]).has(:drown)
+}
+
+test "a marble that's lowered in by the ladle hasn't bounced, even after a punch beside it" {
+  set_time_limit(120s)
+  var player = Player.pressing(:marble, 41.0, 10.0)
+  player.wait(0.3)
+  player.tray.obey(:press(:ladle, Vector(41.0, 24.0)))
+  player.wait(0.5)
+  player.drag(41.0, 50.0, 3.0)
+  player.tray.obey(:release)
+  player.wait(2.0)
+  expect player.tray.marbles[0].is_drowned(player.tray.paste)
+  expect not happening(player.tray).has(:drown)
+
+  player.tray.obey(:press(:fist, Vector(55.0, 24.0)))
+  player.tray.obey(:release)
+  player.wait(3.0)
+  expect not happening(player.tray).has(:drown)
 }
