@@ -47,6 +47,9 @@ pub fn Marble.tick(edit self, paste: Paste) {
     identical(@body.velocity.y, old @body.velocity.y + gravity * tick_seconds)
   }
 
+  // What counts as a bounce really sends it upward, and comes before it drowns.
+  claim if @bounces > old @bounces { @body.velocity.y <= -15.0 and not @is_drowned(paste) }
+
   @body.velocity.y += gravity * tick_seconds
   @angle += (@body.velocity.x / marble_radius + @body.velocity.y * 0.05) * tick_seconds
   @fastest_fall = max(@fastest_fall * 0.99, @body.velocity.y)
