@@ -15,6 +15,9 @@ const lowest_drop_y = 10.0
 // The share of its speed that a marble gets back from solid paste.
 const restitution = 0.6
 
+// A marble that's no faster than this is only sinking, and has no bounce in it.
+const sinking_speed = 25.0
+
 pub type Marble {
   pub body: Body,
   pub readonly hue: Int,
@@ -56,7 +59,11 @@ pub fn Marble.tick(edit self, paste: Paste) {
 
   // The grains are too coarse to spring back by themselves, so a marble that they stop is thrown.
   is_stopped = @body.contacts > 0 and @body.velocity.y < @fastest_fall * 0.4
-  if @bounces == 0 and is_stopped and paste.is_solid_near(@body.position, marble_radius + 3.0) {
+  if @bounces == 0
+      and is_stopped
+      and @fastest_fall > sinking_speed
+      and paste.is_solid_near(@body.position, marble_radius + 3.0)
+      and not @is_drowned(paste) {
     @body.velocity.y = -@fastest_fall * restitution
     @bounces += 1
   }
