@@ -94,6 +94,18 @@ test "starting over takes the marbles out, and wiping up leaves them in" {
   expect player.tray.marbles.is_empty()
 }
 
+test "starting over catches a handful that's still flying toward the table" {
+  set_time_limit(120s)
+  var player = Player.pressing(:palm, 25.0, 20.0)
+  player.wait(1.0)
+  player.drag(50.0, -10.0, 0.15)
+  player.tray.obey(:release)
+  player.wait(0.1)
+  player.tray.obey(:start_over)
+  player.wait(3.0)
+  expect Census.of(player.tray.paste) == Census { liquid: 1680 }
+}
+
 test "the tools still find the surface when there's a row of marbles on the bottom" {
   set_time_limit(120s)
   var player = Player()
