@@ -32,6 +32,13 @@ pub fn Tray.obey(edit self, command: Command) {
   claim @paste.hardnesses == old @paste.hardnesses
   claim identical(@paste.bonds, old @paste.bonds)
 
+  // Starting over leaves nothing that could go on to make a mess.
+  claim if command == :start_over {
+    @hand is none
+      and @marbles.is_empty()
+      and every grain in @paste.grains { identical(grain.velocity, Vector {}) }
+  }
+
   match command {
     :press(tool, at) => @press(tool, at)
     :release => if edit @hand is some(hand) { hand.release() }

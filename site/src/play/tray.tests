@@ -70,6 +70,17 @@ test "any frenzy melts, and then one wipe leaves all the paste liquid in the dis
   expect Census.of(player.tray.paste) == Census { liquid: if dish == :small { 1680 } else { 3500 } }
 }
 
+test "starting over in the middle of any frenzy leaves a calm, full dish" (dish: Dish, seed: Seed) {
+  set_time_limit(120s)
+  var player = after_frenzy(dish, seed)
+  player.tray.obey(:start_over)
+  for _ in 0..4 {
+    player.wait(0.25)
+    expect player.is_all_liquid() and player.grains_above(48.0) == 0
+    expect Census.of(player.tray.paste).spilled == 0
+  }
+}
+
 test "wiping up puts back all that was spilled, even if it's done twice" {
   set_time_limit(120s)
   var player = Player.pressing(:ladle, 25.0, 60.0)
