@@ -18,7 +18,7 @@ Choose a tool, and use it with a mouse or a finger.
 | Marble | Click to drop one. The tray holds twelve, and then the oldest is taken out. |
 | Color | Click to add food coloring. |
 
-**See the grains** shows the particles, and the chains of force between them. **Wipe up** puts spilled paste back. **Start over** does too, and takes out the marbles and the coloring. Nothing is saved between visits.
+**See the grains** shows the particles, and the chains of force between them. **Wipe up** puts spilled paste back. **Start over** pours a fresh tray, with no marbles or coloring, and leaves the things to try ticked. Nothing is saved between visits.
 
 ## The rules that it keeps
 

@@ -45,9 +45,15 @@ pub type Paste {
 
 pub fn grain_count(dish: Dish) -> Int { dish.inner_width * rows_poured }
 
+pub spec fn Paste.is_at_rest(self) -> Bool {
+  @bonds.is_empty()
+    and (every hardness in @hardnesses { hardness == 0 })
+    and (every grain in @grains { identical(grain.velocity, Vector {}) })
+}
+
 pub fn Paste.new(dish: Dish) -> Paste {
   claim result.dish == dish
-  claim every hardness in result.hardnesses { hardness == 0 }
+  claim result.is_at_rest()
 
   count = grain_count(dish)
   Paste {
@@ -62,6 +68,7 @@ pub fn Paste.new(dish: Dish) -> Paste {
 // Stacks the grains in rows, a little askew so that they don't set like a crystal.
 fn pour(dish: Dish) -> List<Grain> {
   claim result.size == grain_count(dish)
+  claim every grain in result { identical(grain.velocity, Vector {}) }
 
   var rng = random.new(1), grains = List<Grain>(), site = 0
   while grains.size < grain_count(dish) {
@@ -137,8 +144,6 @@ pub fn Paste.stain(edit self, center: Vector, color: Dye) {
     if grain.position.is_within(stain_radius, center) { @dyes[i] = color }
   }
 }
-
-pub fn Paste.rinse(edit self) { @dyes.fill(:mint) }
 
 // Gathers the grains that are on the table or the rim into a dollop, which falls into the dish.
 pub fn Paste.wipe_up(edit self) {

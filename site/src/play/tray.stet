@@ -29,25 +29,20 @@ pub fn Tray.obey(edit self, command: Command) {
   claim @paste.grains.size == old @paste.grains.size
 
   // No tool can harden paste by itself. It has to push.
-  claim @paste.hardnesses == old @paste.hardnesses
-  claim identical(@paste.bonds, old @paste.bonds)
+  claim if command != :start_over {
+    @paste.hardnesses == old @paste.hardnesses and identical(@paste.bonds, old @paste.bonds)
+  }
 
-  // Starting over leaves nothing that could go on to make a mess.
+  // Starting over leaves nothing hard or loaded, and nothing that could go on to make a mess.
   claim if command == :start_over {
-    @hand is none
-      and @marbles.is_empty()
-      and every grain in @paste.grains { identical(grain.velocity, Vector {}) }
+    @hand is none and @marbles.is_empty() and @paste.is_at_rest()
   }
 
   match command {
     :press(tool, at) => @press(tool, at)
     :release => if edit @hand is some(hand) { hand.release() }
     :wipe_up => @paste.wipe_up()
-    :start_over => {
-      @paste.wipe_up()
-      @paste.rinse()
-      @marbles.clear()
-    }
+    :start_over => self = Tray(@paste.dish)
   }
 }
 
