@@ -53,3 +53,14 @@ test "only the mouse's main button presses" {
   wait(300ms)
   expect tab.texts(css(".solid dd")) != ["0"]
 }
+
+test "the keyboard alone can reach the tray and throw a punch" {
+  set_time_limit(120s)
+  tab = open_tray()
+  tab.press_in("Punch", "enter")
+  tab.press("shift+tab")
+  tab.press("shift+tab")
+  tab.press("space")
+  wait(300ms)
+  expect tab.texts(css(".solid dd")) != ["0"]
+}
