@@ -1,5 +1,6 @@
-import test_tabs { css, open_blank_tab, wait }
+import test_tabs { BrowserTab, becomes_true, css, open_blank_tab, wait }
 import ./helpers { canvas, open_tray, pixels_per_unit, press, sight }
+import ./play/feats { Feat }
 
 with test_tabs
 
@@ -63,4 +64,50 @@ test "the keyboard alone can reach the tray and throw a punch" {
   tab.press("space")
   wait(300ms)
   expect tab.texts(css(".solid dd")) != ["0"]
+}
+
+fn hold(tab: BrowserTab, keys: [Str], time: Duration) {
+  for key in keys { tab.key_down(key) }
+  wait(time)
+  for key in keys { tab.key_up(key) }
+}
+
+// The pointer starts at (73.5, 44), just above the middle of the pool.
+fn do_by_keys(tab: BrowserTab, feat: Feat) {
+  match feat {
+    :sink => hold(tab, ["space", "down"], 3s)
+    :jam => {
+      hold(tab, ["down"], 1400ms)
+      hold(tab, ["space", "shift", "right"], 500ms)
+    }
+    :crack | :drown => tab.press("space")
+    :pour => {
+      hold(tab, ["down"], 1200ms)
+      tab.key_down("space")
+      hold(tab, ["up"], 3s)
+    }
+    :ball => {
+      tab.key_down("space")
+      for _ in 0..4 {
+        for arrow in ["right", "left"] { hold(tab, ["shift", arrow], 170ms) }
+      }
+    }
+    :mess => {
+      hold(tab, ["down"], 1200ms)
+      tab.key_down("space")
+      hold(tab, ["up"], 3s)
+      hold(tab, ["shift", "left"], 500ms)
+      tab.key_up("space")
+    }
+  }
+}
+
+test "each thing to try can be done with the keyboard alone" {
+  set_time_limit(120s)
+  feat = each(Feat.all)
+  tab = open_tray()
+  tab.press_in(feat.invitation, "enter")
+  tab.focus(canvas())
+  do_by_keys(tab, feat)
+  expect becomes_true(6s, () => tab.texts(css(".done")).has(feat.invitation))
 }
