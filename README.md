@@ -7,7 +7,7 @@ A glass tray of cornstarch paste, seen from the side. It turns solid under a qui
 
 ## Playing
 
-Choose a tool, and use it with a mouse or a finger.
+Choose a tool, and use it with a mouse or a finger. Or Tab to the tray, where Space presses for as long as it's held, and the arrow keys move gently, or quickly with Shift.
 
 | Tool | What to do |
 |-|-|
@@ -58,4 +58,4 @@ Neighboring grains share a bond that remembers its load. In liquid the load leak
 | canvas/ | The drawing. |
 | The rest | The page's state and views. |
 
-The page uses Stet's look and icons. It leaves out widgets/toasts, since a notice could cover the tray and a tick in the list says as much, and widgets/tooltips, since each tool's hint has to show on a touch screen too.
+The page uses Stet's look and icons. It leaves out widgets/toasts, since a notice could cover the tray and a tick in the list says as much, widgets/tooltips, since each tool's hint has to show on a touch screen too, and widgets/shortcuts, since it runs a command for each press and these keys are held.

@@ -48,6 +48,10 @@ canvas {
   -webkit-user-select: none;
 }
 
+/* The keys are explained only to someone who's using them. */
+#keys { position: absolute; inset: 0.6rem 0.6rem auto; margin: 0; text-align: center; pointer-events: none }
+canvas:not(:focus-visible) + #keys { display: none }
+
 button { border: 1px solid var(--line); background: var(--panel); color: var(--chalk) }
 button:hover:enabled { border-color: var(--mist) }
 

@@ -111,3 +111,46 @@ test "each thing to try can be done with the keyboard alone" {
   do_by_keys(tab, feat)
   expect becomes_true(6s, () => tab.texts(css(".done")).has(feat.invitation))
 }
+
+test "keys that are still down when the focus leaves the tray are let go" {
+  set_time_limit(120s)
+  tab = open_tray()
+  tab.focus(canvas())
+  hold(tab, ["shift", "down"], 233ms)
+  tab.key_down("space")
+  wait(500ms)
+  expect sight(tab, 73.5, 58) == :sunken_glove
+
+  tab.key_down("right")
+  tab.press("tab")
+  wait(1s)
+  expect sight(tab, 73.5, 58) == :glove
+}
+
+test "a held space bar drops one drop, and the mouse can't take over meanwhile" {
+  set_time_limit(120s)
+  tab = open_tray()
+  tab.click("Color")
+  tab.focus(canvas())
+  tab.key_down("space")
+  tab.key_repeat("space")
+  press(tab, 30, 30)
+  tab.pointer_up()
+  wait(100ms)
+
+  // A second drop would be blue.
+  expect sight(tab, 73.5, 56) == :red and sight(tab, 30, 56) == :liquid
+  expect sight(tab, 73.5, 27) != :wall and sight(tab, 30, 13) == :wall
+}
+
+test "the arrow keys stop at the picture's edge, and are explained once the tray is tabbed to" {
+  set_time_limit(120s)
+  tab = open_tray()
+  expect not tab.is_visible(css("#keys"))
+  tab.press("tab")
+  tab.press("tab")
+  expect tab.is_visible(css("#keys"))
+  hold(tab, ["shift", "left"], 2s)
+  hold(tab, ["right"], 2500ms)
+  expect sight(tab, 30, 40) == :glove
+}

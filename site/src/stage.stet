@@ -20,6 +20,7 @@ fn animate(canvas: HTMLCanvasElement) {
     now = await Window.next_frame()
     ticks = pacer.ticks_for(now - last_frame)
     last_frame = now
+    controls.follow_arrows(ticks)
     engine.advance(edit running, controls.take_commands(), ticks, controls.pointer)
     frame = engine.frame(running, controls.shows_grains)
     easel.draw(frame, controls.tool, controls.pointer)
@@ -31,13 +32,19 @@ fn animate(canvas: HTMLCanvasElement) {
 pub view Stage() {
   <div class="stage" style.--shape="{controls.dish.scene_width() / scene_height}">
     <canvas
-      role="img"
+      role="application"
+      tabindex="0"
       aria-label="The tray of paste"
+      aria-describedby="keys"
       on.mount={await animate(element)}
       on.pointerdown={controls.pointer_down(event)}
       on.pointermove={controls.pointer_move(event)}
       on.pointerup={controls.pointer_up(event)}
       on.pointercancel={controls.pointer_up(event)}
+      on.keydown={controls.key_down(event)}
+      on.keyup={controls.key_up(event)}
+      on.blur={controls.forget_keys()}
     ></canvas>
+    <p id="keys">"Space presses. The arrow keys move gently, or quickly with Shift."</p>
   </div>
 }
