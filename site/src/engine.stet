@@ -58,6 +58,9 @@ export fn advance(edit engine: Engine, commands: [Command], ticks: Int, pointer:
 export fn frame(engine: Engine, shows_grains: Bool) -> Frame {
   claim result.census == Census.of(engine.tray.paste)
   claim result.census.total() == engine.tray.paste.grains.size
+  claim if result.look is :grainy(close_up) {
+    close_up.liquid.size + close_up.solid.size == engine.tray.paste.grains.size
+  }
 
   tray = engine.tray
   Frame {

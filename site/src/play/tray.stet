@@ -21,7 +21,8 @@ pub type Tray {
   pub readonly marbles_dropped: Int = 0,
   pub readonly next_dye: Dye = :pink,
 }
-  claim @marbles.size <= most_marbles
+  // The limit is written out, so that a slip in `most_marbles` can't change the claim too.
+  claim @marbles.size <= 12
 
 pub fn Tray.new(dish: Dish) -> Tray { Tray { paste: Paste(dish) } }
 
