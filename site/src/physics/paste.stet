@@ -212,7 +212,7 @@ pub fn Paste.surface_y(self, x: F64, discs: [Body]) -> F64 {
   }
 
   // A full layer, 24 wide and 2 deep, has about 58 grains.
-  floor_y - 2.0 * F64(layers.find_where(count => count < 20) else 0)
+  floor_y - 2.0 * F64(layers.find_where(count => count < 20) else layers.size)
 }
 
 pub fn Paste.is_solid_near(self, point: Vector, distance: F64) -> Bool {

@@ -86,6 +86,15 @@ test "paste that flies in one piece isn't jammed by its speed" {
   }
 }
 
+test "paste that's heaped right out of the picture has its top there, and not on the floor" {
+  var paste = Paste(:small)
+  for i, edit grain in paste.grains {
+    grain.position = Vector(32.0 + F64(i % 18), floor_y - 0.5 - 0.9 * F64(i / 18))
+  }
+
+  expect paste.surface_y(41.0, []) < 0.0
+}
+
 // Moves grains from the top of the pool to the table, half on each side.
 fn Paste.spill(edit self, count: Int) {
   for i in 0..count {
