@@ -23,26 +23,27 @@ Choose a tool, and use it with a mouse or a finger. Or Tab to the tray, where Sp
 ## The rules that it keeps
 
 **The number of grains never changes.**
-- Proved: no tool, button or passing of time adds or removes a grain. In every frame, each grain is counted once: as spilled if the dish isn't under it, however hard it is, and otherwise as solid or liquid by its hardness. The close-up is given that many grains to draw. A wipe leaves every grain between the dish's walls, or above that space.
-- Only tested: telling whether the dish is under a grain, that none goes through the glass, that all come back into the picture after rough play, that a wiped spill lands without splashing out again, and that the page's figures and bar show the counts. A wipe doesn't catch a drop that's still flying over the dish, and that may yet spill.
+- Proved: no tool, button or passing of time adds or removes a grain. In every frame, each grain is counted once: as spilled if the dish isn't under it, however hard it is, and otherwise as solid or liquid by its hardness. The close-up is given that many grains to draw. A wipe leaves no grain to the left or right of the dish. Start over leaves no hand or marble, and every grain still, liquid and unloaded.
+- Only tested: telling whether the dish is under a grain, that none goes through the glass, that all come back into the picture after rough play, how high a wipe or Start over puts the grains, that they then stay in the dish, and that the page's figures and bar show the counts.
+- A wipe isn't promised to be the last. It doesn't catch a drop that's still flying over the dish, and a spill of half the small dish can splash a few grains out again as it lands.
 
 **A patch hardens only from the stress that it's under.**
-- Proved: in each tick, a grain's new hardness depends only on its old hardness and its stress. It rises only if that stress is over the jamming threshold, and twice the threshold always hardens it until it's fully hard. No tool or button sets a hardness or a load directly.
-- Proved: a grain's stress is always worked out from the present loads on it and on the grains that it's bonded to, and from nothing else. If they bear no load, it has no stress and softens, whatever its speed, its hardness or its past.
+- Proved: in each tick, a grain's new hardness depends only on its old hardness and its stress. It rises only if that stress is over the jamming threshold, and twice the threshold always hardens it until it's fully hard. Pressing or lifting a tool, or wiping up, changes no hardness and no load.
+- Proved: a grain's stress is always worked out from the present loads on it and on the grains that it's bonded to, and from nothing else. If they bear no load, it has no stress and softens, whatever its speed, its hardness or its past. That means exactly no load, as on a lone drop: in the pool there's always a little.
 - Only tested: that this formula is the shear, against a plain model; which grains are bonded; and how pushing turns into load. So it's tests that show that a slow finger jams nothing and a quick one does.
 
 **It always softens once the stress is gone.**
 - Proved: a hard grain softens in every tick that its stress isn't over the threshold, and 100 such ticks in a row (five sixths of a simulated second) leave it wholly liquid.
-- Only tested: that the loads, and so the stress, die away when the paste is left alone. That's tried on spinning crumbs, and after five-second frenzies in both dishes, which have to melt within eight seconds. The proofs cover just two pieces of it, for loads up to a billion: the share of its load that a bond keeps in each step is under one, and it keeps no more than that while its grains are measured as neither parting nor closing. Measuring them, and joining those pieces, is only tested.
+- Only tested: that the page keeps the ticks coming, and that the loads, and so the stress, die away when the paste is left alone. That's tried on spinning crumbs, and after five-second frenzies in both dishes, which have to melt within eight seconds. The proofs cover just two pieces of it, for loads up to a billion: the share of its load that a bond keeps in each step is under one, and it keeps no more than that while its grains are measured as neither parting nor closing. Measuring them, and joining those pieces, is only tested.
 
 **A marble bounces once, and then drowns.**
-- Proved: a marble is thrown back up at most once, and only when there's solid paste beside it. The tray never holds more than twelve.
-- Only tested, in both dishes: that a marble which falls freely into a full, calm pool does bounce, and that all twelve drown, even when they're dropped on one spot.
-- The bounce isn't promised to a marble whose fall is broken by another marble or by the hand. It may land too gently to jam the paste, and then it just sinks. Marbles can also knock each other up again, which isn't counted as a bounce.
+- Proved: the rule that throws a marble back up does so at most once, only when there's solid paste beside it, never at a crawl, and never while it's drowned. The tray never holds more than twelve.
+- Only tested, in both dishes: telling that a marble is drowned, that a marble which falls freely into a full, calm pool does bounce, and that all twelve drown, even when they're dropped on one spot.
+- The bounce isn't promised to a marble whose fall is broken by another marble or by the hand. It may land too gently to jam the paste, and then it just sinks. Marbles can also cut each other's bounces short, or knock each other up again, which isn't counted as a bounce.
 
-The rest is only tested: cracking and healing, the ladle, the ball, the coloring, the things to try, the pointer and what's drawn. Drawing is checked by the colors at chosen places, so a glove's shape, the dotted line to the pointer, the bubbles and the kitchen aren't checked. It isn't proved that the simulation is stable, or that it never panics: indexes and conversions that the compiler can't prove are checked at run time.
+The rest is only tested: cracking and healing, the ladle, the ball, the coloring, the things to try, the pointer, the keys and what's drawn. Drawing is checked by the colors at chosen places, so a glove's shape, the dotted line to the pointer, the bubbles and the kitchen aren't checked. It isn't proved that the simulation is stable, or that it never panics: indexes and conversions that the compiler can't prove are checked at run time.
 
-    stet prove --thorough && stet test --thorough    # the proofs and tests, with 29 frenzies
+    stet prove --thorough && stet test --thorough    # the proofs and tests, with 29 different frenzies
     slow/frenzies.sh                                 # 200 more, for after a change to the physics
 
 ## How it works
