@@ -17,8 +17,18 @@ Choose a tool, and use it with a mouse or a finger. Or Tab to the tray, where Sp
 | Roll | Hold to grab a handful, and make circles to keep it firm. Stop, and it droops. |
 | Marble | Click to drop one. The tray holds twelve, and then the oldest is taken out. |
 | Color | Click to add food coloring. |
+| Water | Hold to wet the paste around the pointer, or below it. |
+| Sponge | Hold to dry it. |
 
-**See the grains** shows the particles, and the chains of force between them. **Wipe up** puts spilled paste back. **Start over** pours a fresh tray, with no marbles or coloring, and leaves the things to try ticked. Nothing is saved between visits.
+**See the grains** shows the particles in their colors, and the chains of force between them. **Wipe up** puts spilled paste back. **Start over** pours a fresh tray of the starting mix, with no marbles or coloring, and leaves the things to try ticked. Nothing is saved between visits.
+
+### Wetter and drier
+
+- Each grain has its own wetness, between a driest and a wettest limit, and takes it wherever it goes. The wetter it is, the more stress it takes to jam. In the driest paste a gentle finger still sinks. In the wettest no finger jams it, no punch cracks it, and a marble may sink with no bounce.
+- Water and Sponge work only while they're held. They push nothing, reach spilled paste too, and don't reach through the glass. Twenty seconds of sweeping takes the large dish to either end of the gauge.
+- Water spreads between touching grains, from wetter to drier: slowly at rest, and much sooner when stirred. Only Water, Sponge and Start over change the total.
+- Wetter paste is darker and glossier, and drier paste is duller. The gauge marks the mean of all the grains, spilled or not, and their range. It names the mean Dry, Thick, Just right, Thin or Runny.
+- "Make it too runny to jam" takes a quick finger stroke through wetted paste that leaves it liquid. "Rescue it with the sponge" takes the gauge from Runny back to Just right. Start over is no rescue, and forgets that it was Runny.
 
 ## The rules that it keeps
 
