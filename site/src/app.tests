@@ -1,5 +1,5 @@
 import test_tabs { open_blank_tab, wait }
-import ./helpers { canvas, open_tray, pixels_per_unit, point, press, sight, sights_across }
+import ./helpers { canvas, color, open_tray, pixels_per_unit, point, press, sight, sights_across }
 
 with test_tabs
 
@@ -102,6 +102,19 @@ test "a ladle is drawn tipping toward the side that it pours from" {
   expect sights_across(tab, 35, 70, 5).has(:red) and not sights_across(tab, 70, 95, 5).has(:red)
   expect sights_across(tab, 55, 70, 42).has(:liquid)
   expect not sights_across(tab, 72, 85, 42).has(:liquid)
+}
+
+test "a dot marks the pointer while the palm is away from it, and only then" {
+  set_time_limit(120s)
+  tab = open_tray()
+  tab.click("Roll")
+  press(tab, 70, 68)
+  wait(1500ms)
+  expect [67.0, 70.0, 73.0].map(x => color(tab, x, 68).b == 255) == [false, true, false]
+
+  point(tab, 70, 25)
+  wait(1s)
+  expect color(tab, 70, 68).b < 255 and color(tab, 70, 25).b < 255
 }
 
 test "a marble waits over the pointer, and ends up deep in the paste under it" {

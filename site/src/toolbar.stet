@@ -22,7 +22,7 @@ table icon(tool: Tool) -> icons.Drawing {
 }
 
 table hint(tool: Tool) -> Str {
-  :finger  => "Press and drag. Go slowly to sink in, or quickly to hit a wall."
+  :finger  => "Press and drag. Go slowly to sink in, or quickly to turn the paste solid."
   :fist    => "Click to punch. Keep holding, low in the dish, and your fist sinks."
   :marble  => "Click to drop a marble. It gets one bounce."
   :ladle   => "Press in the paste and lift. Hold the ladle still in the air to pour."

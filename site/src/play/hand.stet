@@ -88,10 +88,10 @@ pub fn Hand.release(edit self) { @is_held = false }
 pub fn Hand.is_settled(self) -> Bool { @age >= ticks_per_second }
 pub fn Hand.is_gone(self) -> Bool { not @is_held and @age >= least_ticks }
 
+// Whether something keeps it from the pointer: paste, or for a palm, having to stay above the pool.
 pub fn Hand.is_held_back(self) -> Bool {
-  @age >= least_ticks
-    and @ticks_clear < ticks_to_come_free
-    and not @aim.is_within(@pose.radius + 3.0, @body.position)
+  is_in_paste = @age >= least_ticks and @ticks_clear < ticks_to_come_free
+  (is_in_paste or @pose == :palm) and not @aim.is_within(@pose.radius + 3.0, @body.position)
 }
 
 // Takes one tick's push toward the pointer. `surface_y` is the top of the pool where the hand is.
