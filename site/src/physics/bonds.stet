@@ -25,7 +25,8 @@ const tensile_strength = 350.0
 const slack_closeness = 0.62
 
 // A bond that pulls this hard also takes this share of its grains' circling away in each step. The
-// load is well under the 10 that jams a pair, so a spin is slowed until it can keep nothing hard.
+// load is under the 4.2 that jams the driest pair, so a spin is slowed until it can keep nothing
+// hard.
 const taut_load = 4.0
 const taut_friction = 0.002
 

@@ -1,4 +1,4 @@
-// All the paste. Only this file can add or remove a grain, or change how hard one is.
+// All the paste. Only this file can add or remove a grain, or change how hard or wet one is.
 import random
 import ./body { Body }
 import ./bonds { Bond }
@@ -9,6 +9,7 @@ import ./grain { Grain, steps_per_tick }
 import ./hardness { Hardness, jamming_stress }
 import ./stress { Stress }
 import ./vector { Vector }
+import ./wetness { Wetness, starting_mix }
 
 const rows_poured = 28
 const row_height = 0.83
@@ -30,6 +31,7 @@ pub type Paste {
   // These have an entry for each grain.
   pub readonly stresses: List<Stress>,
   pub readonly hardnesses: List<Hardness>,
+  pub readonly wetnesses: List<Wetness>,
   pub readonly dyes: List<Dye>,
 
   pub readonly bonds: List<Bond> = [],
@@ -38,7 +40,7 @@ pub type Paste {
   // The number of grains never changes.
   claim @grains.size == grain_count(@dish)
   claim @stresses.size == @grains.size and @hardnesses.size == @grains.size
-  claim @dyes.size == @grains.size
+  claim @wetnesses.size == @grains.size and @dyes.size == @grains.size
 
   // Stress is never anything but a measure of the loads that the bonds bear now.
   claim every i, now in @stresses { identical(now, stress.from_loads(@bonds, i)) }
@@ -54,6 +56,7 @@ pub spec fn Paste.is_at_rest(self) -> Bool {
 pub fn Paste.new(dish: Dish) -> Paste {
   claim result.dish == dish
   claim result.is_at_rest()
+  claim every wetness in result.wetnesses { wetness == starting_mix }
 
   count = grain_count(dish)
   Paste {
@@ -61,6 +64,7 @@ pub fn Paste.new(dish: Dish) -> Paste {
     grains: pour(dish),
     stresses: List.filled(count, Stress {}),
     hardnesses: List.filled(count, 0),
+    wetnesses: List.filled(count, starting_mix),
     dyes: List.filled(count, Dye.mint),
   }
 }
@@ -87,14 +91,15 @@ fn pour(dish: Dish) -> List<Grain> {
 pub fn Paste.tick(edit self, edit bodies: [Body]) {
   claim @grains.size == old @grains.size
 
-  // A grain's hardness depends on nothing but what it was, and the stress that it's under.
+  // A grain's hardness depends on nothing but what it was, the stress that it's under and its
+  // water.
   claim every i, now in @hardnesses {
-    now == hardness.after_tick((old @hardnesses)[i], @stresses[i].amount())
+    now == hardness.after_tick((old @hardnesses)[i], @stresses[i].amount(), @wetnesses[i])
   }
 
   // So an unstressed grain never hardens, and never stays as hard as it was.
   claim every i, now in @hardnesses {
-    @stresses[i].amount() > jamming_stress or now == 0 or now < (old @hardnesses)[i]
+    @stresses[i].amount() > jamming_stress(@wetnesses[i]) or now == 0 or now < (old @hardnesses)[i]
   }
 
   // Nor does one that bears no load, whatever its speed, its hardness or its past.
@@ -108,7 +113,7 @@ pub fn Paste.tick(edit self, edit bodies: [Body]) {
   @bonds = bonds.relink(@bonds, @grains, @hardnesses)
   flow(edit @grains, edit @bonds, edit bodies, @dish)
   stress.measure(@bonds, edit @stresses)
-  respond(edit @hardnesses, @stresses)
+  respond(edit @hardnesses, @stresses, @wetnesses)
 
   prove every i, now in @stresses { not stress.is_unloaded(@bonds, i) or now.amount() == 0 } by {
     if stress.is_unloaded(@bonds, i) { stress.no_load_means_no_stress(@bonds, i) }
@@ -125,14 +130,14 @@ fn flow(edit grains: [Grain], edit links: [Bond], edit bodies: [Body], dish: Dis
   }
 }
 
-fn respond(edit hardnesses: [Hardness], stresses: [Stress]) {
-  require stresses.size == hardnesses.size
+fn respond(edit hardnesses: [Hardness], stresses: [Stress], wetnesses: [Wetness]) {
+  require stresses.size == hardnesses.size and wetnesses.size == hardnesses.size
   claim every i, now in hardnesses {
-    now == hardness.after_tick((old hardnesses)[i], stresses[i].amount())
+    now == hardness.after_tick((old hardnesses)[i], stresses[i].amount(), wetnesses[i])
   }
 
   for i in 0..hardnesses.size {
-    hardnesses[i] = hardness.after_tick(hardnesses[i], stresses[i].amount())
+    hardnesses[i] = hardness.after_tick(hardnesses[i], stresses[i].amount(), wetnesses[i])
   }
 }
 

@@ -9,6 +9,13 @@ pub fn arranged(dish: Dish, changes: [(Vector, Hardness)]) -> Paste {
   paste
 }
 
+// Fresh paste whose every grain is this wet.
+pub fn mixed(dish: Dish, wetness: Wetness) -> Paste {
+  var paste = Paste(dish)
+  paste.wetnesses.fill(wetness)
+  paste
+}
+
 fn Paste.rest(edit self, ticks: Int) {
   var nothing = List<Body>()
   for _ in 0..ticks { @tick(edit nothing) }
@@ -143,7 +150,7 @@ test "wiping up moves only what's spilled, and to where it overlaps nothing" (
 }
 
 // How many ticks a hard crumb takes to melt, if it's spinning in empty space. It gets five seconds.
-fn ticks_to_melt(radius: F64, spin: F64) -> Int? {
+fn ticks_to_melt(radius: F64, spin: F64, wetness: Wetness) -> Int? {
   var grains = List<Grain>(), links = List<Bond>()
   for row in -3..=3 {
     for column in -3..=3 {
@@ -163,7 +170,7 @@ fn ticks_to_melt(radius: F64, spin: F64) -> Int? {
     }
 
     stress.measure(links, edit stresses)
-    respond(edit hardnesses, stresses)
+    respond(edit hardnesses, stresses, List.filled(grains.size, wetness))
     if hardnesses.all(hardness => hardness == 0) { return tick }
   }
 
@@ -171,8 +178,9 @@ fn ticks_to_melt(radius: F64, spin: F64) -> Int? {
 }
 
 // This one used to wind itself up, and stay hard for good.
-expect ticks_to_melt(1.0, 60.0) is not none
+expect ticks_to_melt(1.0, 60.0, starting_mix) is not none
 
-test "a spinning crumb melts, whatever its size and spin" (spin: i8) {
-  expect ticks_to_melt(each(1.0, 1.7, 2.0, 2.5), F64(spin)) is not none
+test "a spinning crumb melts, whatever its size, spin and wetness" (spin: i8, drawn: Wetness) {
+  expect ticks_to_melt(each(1.0, 1.7, 2.0, 2.5), F64(spin), each(0, starting_mix, drawn))
+    is not none
 }

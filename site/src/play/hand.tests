@@ -1,3 +1,4 @@
+import ../physics/wetness { driest, starting_mix, wettest }
 import ./helpers { Player }
 
 test "a slow finger sinks to the bottom, and nothing turns solid" {
@@ -14,7 +15,8 @@ test "a slow finger sinks to the bottom, and nothing turns solid" {
 
 test "a fast finger is stopped short, and sinks the rest of the way once the pointer rests" {
   set_time_limit(120s)
-  var player = Player.pressing(:finger, 41.0, 30.0)
+  var player = Player(mix: each(starting_mix, driest))
+  player.tray.obey(:press(:finger, Vector(41.0, 30.0)))
   player.wait(0.3)
   player.drag(41.0, 69.0, 0.2)
   player.wait(0.15)
@@ -34,6 +36,32 @@ test "a quick stir jams the paste ahead of the finger, more than behind it" {
   (solid, x) = (player.solid_places(), player.hand_position().x)
   expect solid.count(place => place.x > x) > 2 * solid.count(place => place.x < x)
   expect solid.any(place => place.x > x + 9.0)
+}
+
+test "in the starting mix, a stroke at 20 slides and one at 40 jams" {
+  set_time_limit(120s)
+  var player = Player(each(Dish.small, Dish.large)), other = copy player
+  expect player.stroke(20.0) == 0 and other.stroke(40.0) > 100
+}
+
+test "the driest paste lies liquid, and in it a stroke at 12 slides and one at 20 jams" {
+  set_time_limit(120s)
+  var player = Player(each(Dish.small, Dish.large), mix: driest)
+  player.wait(10.0)
+  expect player.is_all_liquid()
+  var other = copy player
+  expect player.stroke(12.0) == 0 and other.stroke(20.0) >= 50
+}
+
+test "in the wettest paste no stroke jams, and no punch cracks" {
+  set_time_limit(120s)
+  var player = Player(each(Dish.small, Dish.large), mix: wettest)
+  expect player.stroke(each(90.0, 600.0)) == 0
+  player.tray.obey(:press(:fist, Vector(41.0, 70.0)))
+  for _ in 0..60 {
+    player.wait(tick_seconds)
+    expect player.is_all_liquid() and player.tray.paste.cracks.all.is_empty()
+  }
 }
 
 test "a hand stays over the dish, wherever the pointer goes" {

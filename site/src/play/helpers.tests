@@ -3,13 +3,14 @@
 import ../physics/dish { Dish }
 import ../physics/hardness
 import ../physics/vector { Vector }
-import ./tray { Tool, Tray }
+import ../physics/wetness { Wetness, starting_mix }
+import ./tray { Tool, Tray, tray_of }
 
 // Someone at a dish that has had a moment to settle.
 pub data Player { tray: Tray }
 
-pub fn Player.new(dish: Dish = :small) -> Player {
-  var player = Player { tray: Tray(dish) }
+pub fn Player.new(dish: Dish = :small, mix: Wetness = starting_mix) -> Player {
+  var player = Player { tray: tray_of(dish, mix) }
   player.wait(0.5)
   player
 }
@@ -27,6 +28,23 @@ pub fn Player.drag(edit self, x: F64, y: F64, seconds: F64) {
 pub fn Player.wait(edit self, seconds: F64) {
   aim = @tray.hand?.aim else Vector {}
   @drag(aim.x, aim.y, seconds)
+}
+
+// Rests a finger for three seconds, and then strokes 40 across the middle of the dish, at half the
+// pool's depth. Returns the most grains that were solid at once.
+pub fn Player.stroke(edit self, speed: F64, y: F64 = 62.8) -> Int {
+  start = @tray.paste.dish.middle() - 20.0
+  @tray.obey(:press(:finger, Vector(start, y)))
+  @wait(3.0)
+  var most_solid = 0
+
+  // The finger trails the pointer, so it gets another half second.
+  for tick in 1..=(40.0 / speed * 120.0).to_int_clamped() + 60 {
+    @tray.advance(1, Vector(start + min(40.0, speed * F64(tick) / 120.0), y))
+    most_solid = max(most_solid, @tray.paste.solid_count())
+  }
+
+  most_solid
 }
 
 pub fn Player.hand_position(self) -> Vector {

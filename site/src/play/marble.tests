@@ -1,3 +1,4 @@
+import ../physics/wetness { driest, wettest }
 import ./helpers { Player }
 
 // How far the marble climbed, each time that it climbed enough to see.
@@ -28,6 +29,16 @@ test "a marble bounces once and then drowns, wherever the click was" {
   }
 
   expect hops(heights).size == 1 and hops(heights)[0] > 7.0
+}
+
+test "a marble drowns in the driest paste after its bounce, and in the wettest with none" {
+  set_time_limit(120s)
+  (mix, bounces) = each((driest, 1), (wettest, 0))
+  var player = Player(each(Dish.small, Dish.large), mix: mix)
+  player.tray.obey(:press(:marble, Vector(41.0, 10.0)))
+  player.wait(5.0)
+  marble = player.tray.marbles[0]
+  expect marble.bounces == bounces and marble.is_drowned(player.tray.paste)
 }
 
 test "twelve marbles in quick succession all bounce, if none lands on another" {

@@ -86,7 +86,11 @@ pub fn Tray.advance(edit self, ticks: Int, pointer: Vector) {
 fn Tray.tick(edit self, pointer: Vector) {
   claim @paste.grains.size == old @paste.grains.size
   claim every i, now in @paste.hardnesses {
-    now == hardness.after_tick((old @paste.hardnesses)[i], @paste.stresses[i].amount())
+    now == hardness.after_tick(
+      (old @paste.hardnesses)[i],
+      @paste.stresses[i].amount(),
+      @paste.wetnesses[i],
+    )
   }
 
   if @hand?.body.position is some(place) {

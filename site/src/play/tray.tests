@@ -1,11 +1,14 @@
 import random
-import ../physics/paste { arranged }
+import ../physics/paste { arranged, mixed }
+import ../physics/wetness { Wetness, driest, starting_mix, wettest }
 import ./census { Census }
 import ./helpers { Player }
 
+pub fn tray_of(dish: Dish, mix: Wetness) -> Tray { Tray { paste: mixed(dish, mix) } }
+
 // Five seconds of a child with every tool, who doesn't always let go or keep to the picture.
-fn after_frenzy(dish: Dish, seed: Int) -> Player {
-  var player = Player(dish), rng = random.new(seed)
+fn after_frenzy(dish: Dish, seed: Int, mix: Wetness = starting_mix) -> Player {
+  var player = Player(dish, mix: mix), rng = random.new(seed)
   width = dish.scene_width()
   for _ in 0..12 {
     tool = Tool.all[rng.below(Tool.all.size)]
@@ -52,6 +55,16 @@ test "after a frenzy every grain is still in the picture, and all of them melt" 
   places = player.tray.paste.grains.map(grain => grain.position)
   expect places.count(place => 0.0 < place.x < dish.scene_width() and 0.0 < place.y < 76.0)
     == if dish == :small { 1680 } else { 3500 }
+}
+
+test "the driest and the wettest paste also melt after a frenzy, and can be wiped up" {
+  set_time_limit(120s)
+  var player = after_frenzy(each(Dish.small, Dish.large), 10, mix: each(driest, wettest))
+  expect player.settles_within(8)
+  player.tray.obey(:wipe_up)
+  expect player.settles_within(5)
+  count = if player.tray.paste.dish == :small { 1680 } else { 3500 }
+  expect Census.of(player.tray.paste) == Census { liquid: count }
 }
 
 // Each run takes seconds, so the gate tries only these. slow/frenzies.sh lifts the limit.

@@ -1,0 +1,7 @@
+// The water that a grain carries. It's counted in whole units, so that none is lost to rounding.
+
+pub const driest = 0
+pub const starting_mix = 500_000
+pub const wettest = 1_000_000
+
+pub type Wetness = Int where driest <= it <= wettest
