@@ -7,6 +7,7 @@ import ./dish { Dish, floor_y, grain_radius }
 import ./dye { Dye }
 import ./grain { Grain, steps_per_tick }
 import ./hardness { Hardness, jamming_stress }
+import ./spreading
 import ./stress { Stress }
 import ./vector { Vector }
 import ./wetness { Wetness, starting_mix }
@@ -91,6 +92,10 @@ fn pour(dish: Dish) -> List<Grain> {
 pub fn Paste.tick(edit self, edit bodies: [Body]) {
   claim @grains.size == old @grains.size
 
+  // Water is only ever passed from one grain to another that it touches.
+  claim @water() == old @water()
+  claim every i, now in @wetnesses { spreading.is_bonded(@bonds, i) or now == (old @wetnesses)[i] }
+
   // A grain's hardness depends on nothing but what it was, the stress that it's under and its
   // water.
   claim every i, now in @hardnesses {
@@ -112,6 +117,7 @@ pub fn Paste.tick(edit self, edit bodies: [Body]) {
   @cracks.tick(edit @bonds, @grains, @hardnesses, @stresses)
   @bonds = bonds.relink(@bonds, @grains, @hardnesses)
   flow(edit @grains, edit @bonds, edit bodies, @dish)
+  spreading.spread(edit @wetnesses, @bonds, @grains)
   stress.measure(@bonds, edit @stresses)
   respond(edit @hardnesses, @stresses, @wetnesses)
 
@@ -153,6 +159,7 @@ pub fn Paste.stain(edit self, center: Vector, color: Dye) {
 // Gathers the grains that are on the table or the rim into a dollop, which falls into the dish.
 pub fn Paste.wipe_up(edit self) {
   claim @grains.size == old @grains.size and @hardnesses == old @hardnesses
+  claim @wetnesses == old @wetnesses
   claim every grain in @grains { @dish.left() < grain.position.x < @dish.right() }
 
   gather(edit @grains, @dish)
@@ -191,6 +198,8 @@ fn room_overhead(grains: [Grain], dish: Dish, height: F64) -> F64 {
 
   bottom
 }
+
+pub fn Paste.water(self) -> Int { @wetnesses.sum() }
 
 pub fn Paste.solid_count(self) -> Int { @hardnesses.count(hardness.is_solid) }
 

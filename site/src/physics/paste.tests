@@ -184,3 +184,30 @@ test "a spinning crumb melts, whatever its size, spin and wetness" (spin: i8, dr
   expect ticks_to_melt(each(1.0, 1.7, 2.0, 2.5), F64(spin), each(0, starting_mix, drawn))
     is not none
 }
+
+// The mean wetness of the grains that are between these two lines.
+pub fn wetness_between(paste: Paste, left: F64, right: F64) -> Int {
+  var total = 0, count = 0
+  for i, grain in paste.grains {
+    if not (left < grain.position.x < right) { continue }
+    total += paste.wetnesses[i]
+    count += 1
+  }
+
+  total / count
+}
+
+test "water seeps a little way through a pool at rest, and not through the glass" {
+  var paste = Paste(:small)
+  paste.spill(200)
+  for i, grain in paste.grains {
+    if 11.0 < grain.position.x < 41.0 { paste.wetnesses[i] = wetness.wettest }
+  }
+
+  water = paste.water()
+  paste.rest(600)
+  expect paste.water() == water
+  expect wetness_between(paste, 41.0, 45.0) > 550_000
+    and wetness_between(paste, 60.0, 71.0) < 501_000
+  expect wetness_between(paste, 0.0, 10.0) == 500_000
+}
