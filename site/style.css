@@ -55,10 +55,14 @@ canvas:not(:focus-visible) + #keys { display: none }
 button { border: 1px solid var(--line); background: var(--panel); color: var(--chalk) }
 button:hover:enabled { border-color: var(--mist) }
 
-.tools { display: flex; justify-content: center; gap: 0.5rem; width: 100% }
+.tools { container-type: inline-size; display: flex; justify-content: center; gap: 0.5rem; width: 100% }
 .tools button { flex: 0 1 8rem; min-width: 0; height: 3rem; font-size: 1rem }
 .tools svg { flex: none; width: 1.35rem; height: 1.35rem }
 .tools [aria-pressed="true"] { border-color: var(--rubber); background: var(--rubber); color: var(--night) }
+
+@container (max-width: 56rem) {
+  .tools button { flex-direction: column; gap: 0.1rem; padding: 0; font-size: 0.8rem }
+}
 
 .hint { margin: 0; color: var(--mist); font-size: 1rem; text-align: center }
 
@@ -88,8 +92,11 @@ h2 { display: flex; justify-content: space-between; align-items: baseline; margi
   main { align-content: start; padding: 0.75rem }
   h1 { font-size: 1.4rem }
   .tools { gap: 0.3rem }
-  .tools button { flex-direction: column; gap: 0.15rem; height: 3.5rem; padding: 0; font-size: 0.8rem }
   .hint { min-height: 2lh; font-size: 0.9rem }
+}
+
+@media (max-width: 32rem) {
+  .tools { display: grid; grid-template-columns: repeat(4, 1fr) }
 }
 
 .switches { display: flex; gap: 1.25rem; margin-inline-start: auto; padding-block: 0.3rem }
@@ -111,6 +118,6 @@ h2 { display: flex; justify-content: space-between; align-items: baseline; margi
   .play { grid-template-columns: 1fr 9rem; gap: 0.4rem 0.75rem }
   .stage { width: min(100%, (100dvh - 5rem) * var(--shape)) }
   .tools { display: grid; grid-template-columns: 1fr 1fr }
-  .tools button { flex-direction: column; height: auto; padding: 0; font-size: 0.8rem }
+  .tools button { height: auto }
   .hint { grid-column: 1 / -1; font-size: 0.9rem }
 }

@@ -145,6 +145,31 @@ test "a drop of coloring lands on the paste below it, until the player starts ov
   expect sight(tab, 50, 56) == :liquid
 }
 
+test "the jug pours a stream down to the paste, for as long as it's held" {
+  set_time_limit(120s)
+  tab = open_tray()
+  tab.click("Water")
+  press(tab, 50, 25)
+  wait(200ms)
+  expect sights_across(tab, 48, 52, 42).has(:water)
+  tab.pointer_up()
+  wait(100ms)
+  expect not sights_across(tab, 48, 52, 42).has(:water)
+}
+
+test "the sponge waits at the pointer, and goes down to the paste to soak" {
+  set_time_limit(120s)
+  tab = open_tray()
+  tab.click("Sponge")
+  point(tab, 50, 25)
+  wait(100ms)
+  expect sight(tab, 52, 25) == :red and sight(tab, 52, 54) != :red
+  tab.pointer_down()
+  wait(200ms)
+  expect sight(tab, 52, 25) == :wall and sight(tab, 52, 54) == :red
+  expect [56.0, 57.0, 58.0, 59.0].any(y => sights_across(tab, 40, 60, y).has(:water))
+}
+
 test "the close-up shows separate grains, which are pale only where they've jammed" {
   set_time_limit(120s)
   tab = open_tray()

@@ -12,6 +12,7 @@ import ./play/census { Census }
 import ./play/feats { Feat }
 import ./play/hand { Hand, Pose }
 import ./play/marble
+import ./play/mixer { Mixer }
 import ./play/tray { Command, Tray }
 
 pub unique type Engine { tray: Tray }
@@ -35,6 +36,7 @@ pub data MarbleSight { position: Vector, angle: F64, hue: Int }
 pub data Frame {
   look: Look,
   hand: HandSight?,
+  mixer: Mixer?,
   marbles: List<MarbleSight>,
   next_marble_hue: Int,
   next_dye: Dye,
@@ -70,6 +72,7 @@ export fn frame(engine: Engine, shows_grains: Bool) -> Frame {
       :smooth(surface_of(tray.paste))
     },
     hand: tray.hand.map(sight_of),
+    mixer: tray.mixer,
     marbles: tray.marbles.map(it => MarbleSight {
       position: it.body.position,
       angle: it.angle,

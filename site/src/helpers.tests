@@ -29,7 +29,16 @@ pub fn color(tab: BrowserTab, x: F64, y: F64) -> TestColor {
   tab.color_at(canvas(), x * scale, y * scale)
 }
 
-pub type Sight = liquid | solid | crack | glove | sunken_glove | red | wall | other(TestColor)
+pub type Sight =
+  | liquid
+  | solid
+  | crack
+  | glove
+  | sunken_glove
+  | red
+  | water
+  | wall
+  | other(TestColor)
 
 // What someone would take the color at this place to be.
 pub fn sight(tab: BrowserTab, x: F64, y: F64) -> Sight {
@@ -37,6 +46,7 @@ pub fn sight(tab: BrowserTab, x: F64, y: F64) -> Sight {
   TestColor { r, g, b, .. } = seen
   if r > 235 and g > 165 and b < 90 { return :glove }
   if r > 135 and g > 165 and b < 125 { return :sunken_glove }
+  if r < 130 and g > 170 and b > 245 { return :water }
   if r > 160 and g > 180 and b > 160 { return :solid }
   if r < 115 and g > 150 and g > b { return :liquid }
   if g < 150 and g > r + 15 and 0 <= g - b < 15 { return :crack }

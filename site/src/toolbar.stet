@@ -10,6 +10,8 @@ table label(tool: Tool) -> Str {
   :ladle   => "Scoop"
   :palm    => "Roll"
   :dropper => "Color"
+  :jug     => "Water"
+  :sponge  => "Sponge"
 }
 
 table icon(tool: Tool) -> icons.Drawing {
@@ -19,6 +21,8 @@ table icon(tool: Tool) -> icons.Drawing {
   :ladle   => icons.soup
   :palm    => icons.hand
   :dropper => icons.pipette
+  :jug     => icons.droplets
+  :sponge  => icons.droplet_off
 }
 
 table hint(tool: Tool) -> Str {
@@ -28,6 +32,8 @@ table hint(tool: Tool) -> Str {
   :ladle   => "Press in the paste and lift. Hold the ladle still in the air to pour."
   :palm    => "Hold to grab a handful, and keep making small circles. Then stop, and watch."
   :dropper => "Click to add a drop of food coloring, and then stir it in."
+  :jug     => "Hold to pour water in. Wetter paste is harder to jam."
+  :sponge  => "Hold to soak water up. Drier paste jams at a lighter touch."
 }
 
 pub view Toolbar() {

@@ -5,10 +5,12 @@ import ../physics/dish { Dish, scene_height, table_y }
 import ../physics/vector { Vector }
 import ../play/hand { Pose }
 import ../play/marble
+import ../play/mixer { Mixer }
 import ../play/tray { Tool }
 import ./glove
 import ./kitchen
 import ./marks
+import ./mixers
 import ./props
 import ./pen { Pen, add_line, draw_at, fill_disc, stroke_with }
 
@@ -36,6 +38,7 @@ pub fn Easel.draw(self, frame: Frame, tool: Tool, pointer: Vector) {
   }
 
   kitchen.draw_glass(@pen, @dish)
+  if frame.mixer is some(mixer) { return draw_mixing(@pen, mixer) }
   match frame.hand {
     some(hand) => if hand.is_held_back { draw_tether(@pen, hand.aim, hand.position) }
     none => @draw_waiting_tool(tool, pointer, frame)
@@ -103,7 +106,21 @@ fn Easel.draw_waiting_tool(self, tool: Tool, pointer: Vector, frame: Frame) {
     :palm => draw_hand(pen, :palm)
     :marble => props.draw_marble(pen, frame.next_marble_hue, 0.0)
     :dropper => props.draw_dropper(pen, frame.next_dye)
+    :jug => mixers.draw_jug(pen)
+    :sponge => mixers.draw_sponge(pen)
   })
+}
+
+// The jug pours from the pointer, and the sponge goes down to the paste.
+fn draw_mixing(pen: Pen, mixer: Mixer) {
+  (aim, place, ticks) = (mixer.aim, mixer.place, mixer.ticks_held)
+  match mixer.kind {
+    :jug => draw_at(pen, aim, 0.0, () => mixers.draw_pouring(pen, place.y - aim.y, ticks))
+    :sponge => {
+      draw_at(pen, place, 0.0, () => mixers.draw_soaking(pen, ticks))
+      if not aim.is_within(5.0, place) { draw_tether(pen, aim, place) }
+    }
+  }
 }
 
 fn draw_bodies(pen: Pen, frame: Frame) {

@@ -30,8 +30,14 @@ pub fn Dish.right(self) -> F64 { @scene_width() - margin }
 
 // Whether a point is in the dish or above it.
 pub fn Dish.is_under(self, point: Vector) -> Bool {
-  (point.x - @middle()).abs() < @half_width() and (point.y < rim_y or @is_inside_glass(point))
+  @spans(point.x) and (point.y < rim_y or @is_inside_glass(point))
 }
+
+// Whether x is between the middles of the two walls.
+pub fn Dish.spans(self, x: F64) -> Bool { (x - @middle()).abs() < @half_width() }
+
+// Whether the points are both over the dish, or both over the table.
+pub fn Dish.is_same_side(self, a: Vector, b: Vector) -> Bool { @spans(a.x) == @spans(b.x) }
 
 // The nearest place to `point` where a grain is clear of the glass and the table, and within the
 // sides of the picture.

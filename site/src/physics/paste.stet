@@ -10,11 +10,16 @@ import ./hardness { Hardness, jamming_stress }
 import ./spreading
 import ./stress { Stress }
 import ./vector { Vector }
-import ./wetness { Wetness, starting_mix }
+import ./wetness { Wetness, driest, starting_mix, wettest }
 
 const rows_poured = 28
 const row_height = 0.83
 const stain_radius = 5.5
+
+// Water is added or taken in an oval. It reaches as far as the pool is deep, so that a sweep at any
+// height misses nothing.
+const soak_half_width = 11.0
+const soak_half_height = 27.0
 
 // The top of the pool, when all the paste is lying level in the dish.
 pub const full_pool_y = floor_y - F64(rows_poured) * row_height
@@ -154,6 +159,33 @@ pub fn Paste.stain(edit self, center: Vector, color: Dye) {
   for i, grain in @grains {
     if grain.position.is_within(stain_radius, center) { @dyes[i] = color }
   }
+}
+
+// Adds this much water to the grains from `top` straight down to `bottom_y`, and less to those
+// around them, or takes it away if it's negative. A grain takes no more than brings it to its
+// limit.
+pub fn Paste.soak(edit self, top: Vector, bottom_y: F64, dose: i32) {
+  claim identical(self, Paste { ..old self, wetnesses: @wetnesses })
+  claim if dose >= 0 { @water() >= old @water() }
+  claim if dose <= 0 { @water() <= old @water() }
+
+  // It doesn't get through the glass.
+  claim every i, grain in @grains {
+    @dish.is_same_side(grain.position, top) or @wetnesses[i] == (old @wetnesses)[i]
+  }
+
+  for i, grain in @grains {
+    nearest = Vector(top.x, min(bottom_y, max(top.y, grain.position.y)))
+    share = soak_share(grain.position - nearest)
+    if share == 0 or not @dish.is_same_side(grain.position, top) { continue }
+    @wetnesses[i] = (@wetnesses[i] + Int(dose) * share / 1000).clamp(driest, wettest)
+  }
+}
+
+// How many thousandths of a dose reach this far.
+fn soak_share(offset: Vector) -> Int {
+  scaled = Vector(offset.x / soak_half_width, offset.y / soak_half_height)
+  (1000.0 * (1.0 - scaled.dot(scaled))).to_int_clamped(0, 1000)
 }
 
 // Gathers the grains that are on the table or the rim into a dollop, which falls into the dish.

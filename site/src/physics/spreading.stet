@@ -5,8 +5,11 @@ import ./wetness { Wetness }
 
 // In each tick, two grains that are right against each other pass on this many thousandths of the
 // difference between them, and more for each unit of speed at which they rub.
-const resting_share = 6.0
-const share_per_speed = 40.0
+const resting_share = 10.0
+const share_per_speed = 400.0
+
+// Grains at rest tremble about this fast, which isn't rubbing.
+const trembling_speed = 0.5
 
 // Any more than half, and the drier grain would end up the wetter.
 type Thousandths = Int where 0 <= it <= 500
@@ -20,7 +23,8 @@ pub fn spread(edit wetnesses: [Wetness], bonds: [Bond], grains: [Grain]) {
   for bond in bonds {
     (a, b) = (wetnesses[bond.a], wetnesses[bond.b])
     if a == b { continue }
-    rubbing = (grains[bond.b].velocity - grains[bond.a].velocity).length()
+    speed = (grains[bond.b].velocity - grains[bond.a].velocity).length()
+    rubbing = max(0.0, speed - trembling_speed)
     share = bond.closeness * (resting_share + share_per_speed * rubbing)
     passed = seepage(a, b, share.to_int_clamped(0, 500))
     wetnesses[bond.a] = a - passed

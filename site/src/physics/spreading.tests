@@ -11,9 +11,9 @@ fn after_touching(wetnesses: [Wetness], rubbing: F64) -> List<Wetness> {
 }
 
 test "water goes from the wetter grain to the drier, slowly unless they rub" {
-  expect after_touching([wettest, driest, 7], 0.0) == [997_000, 3000, 7]
-  expect after_touching([driest, wettest, 7], 0.0) == [3000, 997_000, 7]
-  expect after_touching([wettest, driest, 7], -5.0) == [897_000, 103_000, 7]
+  expect after_touching([wettest, driest, 7], 0.0) == [995_000, 5000, 7]
+  expect after_touching([driest, wettest, 7], 0.0) == [5000, 995_000, 7]
+  expect after_touching([wettest, driest, 7], -1.5) == [795_000, 205_000, 7]
 }
 
 test "the hardest rubbing only evens two grains out" {

@@ -26,8 +26,27 @@ pub fn Player.drag(edit self, x: F64, y: F64, seconds: F64) {
 }
 
 pub fn Player.wait(edit self, seconds: F64) {
-  aim = @tray.hand?.aim else Vector {}
+  aim = @tray.mixer?.aim else @tray.hand?.aim else Vector {}
   @drag(aim.x, aim.y, seconds)
+}
+
+// Holds a tool still, and lets go.
+pub fn Player.hold(edit self, tool: Tool, x: F64, y: F64, seconds: F64) {
+  @tray.obey(:press(tool, Vector(x, y)))
+  @drag(x, y, seconds)
+  @tray.obey(:release)
+}
+
+// Takes a tool from one end of the pool to the other and back, for as long as this, and lets go.
+pub fn Player.sweep(edit self, tool: Tool, y: F64, speed: F64, seconds: F64) {
+  (left, span) = (@tray.paste.dish.left() + 4.0, F64(@tray.paste.dish.inner_width) - 8.0)
+  @tray.obey(:press(tool, Vector(left, y)))
+  for frame in 1..=(seconds * 30.0).round().to_int_clamped() {
+    laps = speed * F64(frame) / 30.0 / (2.0 * span)
+    @drag(left + 2.0 * span * (laps - laps.round()).abs(), y, 1.0 / 30.0)
+  }
+
+  @tray.obey(:release)
 }
 
 // Rests a finger for three seconds, and then strokes 40 across the middle of the dish, at half the

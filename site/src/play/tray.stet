@@ -5,18 +5,21 @@ import ../physics/dye { Dye }
 import ../physics/hardness
 import ../physics/paste { Paste }
 import ../physics/vector { Vector }
+import ../physics/wetness { starting_mix }
 import ./hand { Hand }
 import ./marble { Marble }
+import ./mixer { Mixer }
 
 const most_marbles = 12
 
-pub type Tool = finger | fist | ladle | palm | marble | dropper
+pub type Tool = finger | fist | ladle | palm | marble | dropper | jug | sponge
 
 pub type Command = press(tool: Tool, at: Vector) | release | wipe_up | start_over
 
 pub type Tray {
   pub readonly paste: Paste,
   pub readonly hand: Hand? = none,
+  pub readonly mixer: Mixer? = none,
   pub readonly marbles: List<Marble> = [],
   pub readonly marbles_dropped: Int = 0,
   pub readonly next_dye: Dye = :pink,
@@ -39,15 +42,31 @@ pub fn Tray.obey(edit self, command: Command) {
     @hand is none and @marbles.is_empty() and @paste.is_at_rest()
   }
 
+  // No command but Start over changes any grain's water by itself.
+  claim if command == :start_over {
+    @mixer is none and every wetness in @paste.wetnesses { wetness == starting_mix }
+  } else {
+    @paste.wetnesses == old @paste.wetnesses
+  }
+
+  // Water and Sponge are at work from when they're pressed until they're let go, and no longer.
+  claim match command {
+    :press(:jug, _) => @mixer?.kind == :jug
+    :press(:sponge, _) => @mixer?.kind == :sponge
+    :wipe_up => identical(@mixer, old @mixer)
+    else => @mixer is none
+  }
+
   match command {
     :press(tool, at) => @press(tool, at)
-    :release => if edit @hand is some(hand) { hand.release() }
+    :release => @release()
     :wipe_up => @paste.wipe_up()
     :start_over => self = Tray(@paste.dish)
   }
 }
 
 fn Tray.press(edit self, tool: Tool, at: Vector) {
+  @mixer = none
   match tool {
     :finger => @hand = Hand(:finger, at, @paste.dish)
     :fist => @hand = Hand.punching(at, @surface_y(at.x), @paste.dish)
@@ -55,7 +74,14 @@ fn Tray.press(edit self, tool: Tool, at: Vector) {
     :palm => @hand = Hand.grabbing(at, @surface_y(at.x), @paste.dish)
     :marble => @drop_marble(at)
     :dropper => @drip(at)
+    :jug => @mixer = Mixer(:jug, at)
+    :sponge => @mixer = Mixer(:sponge, at)
   }
+}
+
+fn Tray.release(edit self) {
+  @mixer = none
+  if edit @hand is some(hand) { hand.release() }
 }
 
 fn Tray.surface_y(self, x: F64) -> F64 { @paste.surface_y(x, @marbles.map(marble => marble.body)) }
@@ -77,7 +103,12 @@ fn Tray.drop_marble(edit self, pointer: Vector) {
 pub fn Tray.advance(edit self, ticks: Int, pointer: Vector) {
   claim @paste.grains.size == old @paste.grains.size
 
-  start = @hand?.aim else pointer
+  // The total of water changes only while Water or Sponge is at work, and only in its direction.
+  claim @mixer?.kind == old @mixer?.kind
+  claim @paste.water() <= old @paste.water() or @mixer?.kind == :jug
+  claim @paste.water() >= old @paste.water() or @mixer?.kind == :sponge
+
+  start = @mixer?.aim else @hand?.aim else pointer
   for done in 0..ticks {
     @tick(start + (pointer - start) * (F64(done + 1) / F64(ticks)))
   }
@@ -96,6 +127,11 @@ fn Tray.tick(edit self, pointer: Vector) {
   if @hand?.body.position is some(place) {
     surface_y = @surface_y(place.x)
     if edit @hand is some(hand) { hand.steer(pointer, surface_y, @paste.dish) }
+  }
+
+  if @mixer is not none {
+    surface_y = @surface_y(pointer.x)
+    if edit @mixer is some(mixer) { mixer.work(pointer, surface_y, edit @paste) }
   }
 
   for edit marble in @marbles { marble.tick(@paste) }

@@ -6,12 +6,20 @@ import ./helpers { Player }
 
 pub fn tray_of(dish: Dish, mix: Wetness) -> Tray { Tray { paste: mixed(dish, mix) } }
 
+// A frenzy with just these is the roughest, and leaves the mix as it was.
+const rough_tools: List<Tool> = [:finger, :fist, :ladle, :palm, :marble, :dropper]
+
 // Five seconds of a child with every tool, who doesn't always let go or keep to the picture.
-fn after_frenzy(dish: Dish, seed: Int, mix: Wetness = starting_mix) -> Player {
+fn after_frenzy(
+  dish: Dish,
+  seed: Int,
+  mix: Wetness = starting_mix,
+  tools: [Tool] = Tool.all,
+) -> Player {
   var player = Player(dish, mix: mix), rng = random.new(seed)
   width = dish.scene_width()
   for _ in 0..12 {
-    tool = Tool.all[rng.below(Tool.all.size)]
+    tool = tools[rng.below(tools.size)]
     player.tray.obey(:press(tool, Vector(rng.float() * width, 40.0 + rng.float() * 44.0)))
     for _ in 0..3 {
       player.drag(rng.float() * (width + 58.0) - 30.0, rng.float() * 140.0 - 30.0, 0.14)
@@ -48,7 +56,7 @@ test "after a frenzy every grain is still in the picture, and all of them melt" 
   // In the large dish, seed -1 once left a crumb spinning.
   (dish, seed) =
     each((Dish.small, 1), (Dish.small, 2), (Dish.small, 3), (Dish.small, 4), (Dish.large, -1))
-  var player = after_frenzy(dish, seed)
+  var player = after_frenzy(dish, seed, tools: rough_tools)
   expect not player.is_all_liquid()
   player.wait(8.0)
   expect player.is_all_liquid() and player.tray.paste.cracks.all.is_empty()
@@ -59,11 +67,12 @@ test "after a frenzy every grain is still in the picture, and all of them melt" 
 
 test "the driest and the wettest paste also melt after a frenzy, and can be wiped up" {
   set_time_limit(120s)
-  var player = after_frenzy(each(Dish.small, Dish.large), 10, mix: each(driest, wettest))
+  (dish, mix) = (each(Dish.small, Dish.large), each(driest, wettest))
+  var player = after_frenzy(dish, 10, mix: mix, tools: rough_tools)
   expect player.settles_within(8)
   player.tray.obey(:wipe_up)
   expect player.settles_within(5)
-  count = if player.tray.paste.dish == :small { 1680 } else { 3500 }
+  count = if dish == :small { 1680 } else { 3500 }
   expect Census.of(player.tray.paste) == Census { liquid: count }
 }
 
@@ -76,10 +85,11 @@ test "any frenzy melts, and then one wipe leaves all the paste liquid in the dis
 ) {
   set_time_limit(120s)
   var player = after_frenzy(dish, seed)
+  water = player.tray.paste.water()
   expect player.settles_within(8)
 
   player.tray.obey(:wipe_up)
-  expect player.settles_within(5)
+  expect player.settles_within(5) and player.tray.paste.water() == water
   expect Census.of(player.tray.paste) == Census { liquid: if dish == :small { 1680 } else { 3500 } }
 }
 
