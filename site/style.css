@@ -82,6 +82,23 @@ h2 { display: flex; justify-content: space-between; align-items: baseline; margi
 .count dt { color: var(--mist); font-size: 0.8rem }
 .count dd { margin: 0; color: var(--swatch); font-size: 1.3rem; font-weight: 600; font-variant-numeric: tabular-nums }
 
+aside .mix { gap: 0.4rem }
+.mix strong { color: var(--rubber) }
+.mix .ends { display: flex; justify-content: space-between; color: var(--mist); font-size: 0.8rem; line-height: 1 }
+
+/* The track has a band for each of the gauge's five words. */
+.gauge {
+  position: relative;
+  height: 0.8rem;
+  margin-block: 0.2rem;
+  border-radius: 0.2rem;
+  background: linear-gradient(to right, #8fb7a3 20%, #76c29e 0 40%, #5ccc99 0 60%, #45a883 0 80%, #2f846c 0);
+}
+
+.gauge span { position: absolute }
+.gauge .range { inset-block: 0.25rem; border-radius: 1rem; background: var(--night) }
+.gauge .mean { inset-block: -0.25rem; width: 0.3rem; translate: -50%; border-radius: 1rem; background: var(--rubber); box-shadow: 0 0 0 1px var(--night) }
+
 .chores { display: grid; grid-template-columns: 1fr 1fr; gap: 0.5rem }
 
 @media (min-width: 62rem) {

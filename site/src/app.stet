@@ -25,6 +25,6 @@ view Page() {
       </div>
     </header>
     <div class="play"><Stage/><Toolbar/></div>
-    <aside><panel.GrainCount/><panel.ThingsToTry/><panel.Explanation/></aside>
+    <aside><panel.MixGauge/><panel.GrainCount/><panel.ThingsToTry/><panel.Explanation/></aside>
   </main>
 }

@@ -10,6 +10,7 @@ import ./picture/lighting
 import ./picture/outline
 import ./play/census { Census }
 import ./play/feats { Feat }
+import ./play/gauge { Gauge }
 import ./play/hand { Hand, Pose }
 import ./play/marble
 import ./play/mixer { Mixer }
@@ -41,6 +42,7 @@ pub data Frame {
   next_marble_hue: Int,
   next_dye: Dye,
   census: Census,
+  gauge: Gauge,
   feats: List<Feat>,
 }
 
@@ -59,6 +61,7 @@ export fn advance(edit engine: Engine, commands: [Command], ticks: Int, pointer:
 
 export fn frame(engine: Engine, shows_grains: Bool) -> Frame {
   claim result.census == Census.of(engine.tray.paste)
+  claim result.gauge == Gauge.of(engine.tray.paste)
   claim result.census.total() == engine.tray.paste.grains.size
   claim if result.look is :grainy(close_up) {
     close_up.liquid.size + close_up.solid.size == engine.tray.paste.grains.size
@@ -81,6 +84,7 @@ export fn frame(engine: Engine, shows_grains: Bool) -> Frame {
     next_marble_hue: marble.hue_of(tray.marbles_dropped),
     next_dye: tray.next_dye,
     census: Census.of(tray.paste),
+    gauge: Gauge.of(tray.paste),
     feats: feats.happening(tray),
   }
 }

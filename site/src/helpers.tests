@@ -29,6 +29,8 @@ pub fn color(tab: BrowserTab, x: F64, y: F64) -> TestColor {
   tab.color_at(canvas(), x * scale, y * scale)
 }
 
+pub fn reading(tab: BrowserTab) -> Text { tab.texts(css(".mix [role=status]"))[0] }
+
 pub type Sight =
   | liquid
   | solid

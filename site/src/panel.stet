@@ -1,8 +1,35 @@
 // What's beside the picture.
 import icons { Icon }
 import ./controls
+import ./physics/wetness { Wetness, driest, wettest }
 import ./play/feats { Feat }
 import ./stage
+
+fn percent_along(wetness: Wetness) -> F64 { 100.0 * F64(wetness - driest) / F64(wettest - driest) }
+
+pub view MixGauge() {
+  live word = stage.gauge.reading().word
+  live mean = percent_along(stage.gauge.mean)
+
+  <section class="mix">
+    <h2>"The mix " <strong role="status">{@word}</strong></h2>
+    <div
+      class="gauge"
+      role="meter"
+      aria-label="Wetness"
+      aria-valuenow="{@mean.round()}"
+      aria-valuetext={@word}
+    >
+      <span
+        class="range"
+        style.left="{percent_along(stage.gauge.driest)}%"
+        style.right="{100.0 - percent_along(stage.gauge.wettest)}%"
+      ></span>
+      <span class="mean" style.left="{@mean}%"></span>
+    </div>
+    <div class="ends" aria-hidden="true"><span>"Drier"</span><span>"Wetter"</span></div>
+  </section>
+}
 
 pub view GrainCount() {
   live census = stage.census
@@ -57,7 +84,8 @@ pub view Explanation() {
     <h2>"Why does it do that?"</h2>
     <p>
       "Push gently, and the grains of starch slide by on a film of water. "
-      "Push hard, and they touch, lock together and push back."
+      "Push hard, and they touch, lock together and push back. "
+      "More water keeps them further apart, so it takes a harder push to lock them."
     </p>
   </section>
 }

@@ -1,5 +1,5 @@
 import test_tabs { BrowserTab, css, open_blank_tab, wait }
-import ./helpers { open_tray, point, press, sights_across }
+import ./helpers { open_tray, point, press, reading, sights_across }
 
 with test_tabs
 
@@ -28,6 +28,40 @@ test "a punch moves grains from liquid to solid and back, and the total stays pu
   expect tab.is_visible("3,500 grains, always") and is_bar_to_scale(tab, 3500)
   wait(2500ms)
   expect figure(tab, "solid") == 0 and is_bar_to_scale(tab, 3500)
+}
+
+// Where the gauge marks the driest grain, the mean and the wettest, in percent of its width.
+fn marks(tab: BrowserTab) -> List<Int> {
+  (track, mean) = (tab.bounding_box(css(".gauge")), tab.bounding_box(css(".mean")))
+  middle = mean.x + mean.width / 2.0
+  ends = tab.bounding_boxes(css(".range")).first().map(box => (box.x, box.x + box.width))
+  (left, right) = ends else (middle, middle)
+  [left, middle, right].map(x => (100.0 * (x - track.x) / track.width).round().to_int_clamped())
+}
+
+test "the gauge marks the mean and the range, and names the mean, until the player starts over" {
+  set_time_limit(120s)
+  tab = open_tray()
+  expect reading(tab) == "Just right" and marks(tab) == [50, 50, 50]
+  (tool, word) = each(("Water", "Thin"), ("Sponge", "Thick"))
+  tab.click(tool)
+
+  // Each of these takes a little under a sixth of the paste to its limit.
+  for x in [30.0, 55.0] {
+    press(tab, x, 62)
+    wait(1500ms)
+    tab.pointer_up()
+  }
+
+  wait(100ms)
+  [low, mean, high] = marks(tab) else panic("there are three")
+  expect (low, high) == if tool == "Water" { (50, 100) } else { (0, 50) }
+  expect 13 <= (if tool == "Water" { mean - 50 } else { 50 - mean }) <= 19
+  expect reading(tab) == word and tab.attribute(css("[role=meter]"), "aria-valuetext") == word
+
+  tab.click("Start over")
+  wait(100ms)
+  expect reading(tab) == "Just right" and marks(tab) == [50, 50, 50]
 }
 
 test "on a phone the small dish fits, and paste that's flung out of it can be wiped up" {

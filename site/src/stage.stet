@@ -6,10 +6,13 @@ import ./engine
 import ./pacing { Pacer }
 import ./physics/dish { scene_height }
 import ./physics/paste { grain_count }
+import ./physics/wetness { starting_mix }
 import ./play/census { Census }
 import ./play/feats { Feat }
+import ./play/gauge { Gauge }
 
 pub var census = Census { liquid: grain_count(controls.dish) }
+pub var gauge = Gauge { driest: starting_mix, mean: starting_mix, wettest: starting_mix }
 pub var feats_done = Set<Feat>()
 
 fn animate(canvas: HTMLCanvasElement) {
@@ -25,6 +28,7 @@ fn animate(canvas: HTMLCanvasElement) {
     frame = engine.frame(running, controls.shows_grains)
     easel.draw(frame, controls.tool, controls.pointer)
     @census = frame.census
+    @gauge = frame.gauge
     for feat in frame.feats { @feats_done.add(feat) }
   }
 }
