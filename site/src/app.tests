@@ -1,4 +1,4 @@
-import test_tabs { open_blank_tab, wait }
+import test_tabs { BrowserTab, open_blank_tab, wait }
 import ./helpers { canvas, color, open_tray, pixels_per_unit, point, press, sight, sights_across }
 
 with test_tabs
@@ -168,6 +168,47 @@ test "the sponge waits at the pointer, and goes down to the paste to soak" {
   wait(200ms)
   expect sight(tab, 52, 25) == :wall and sight(tab, 52, 54) == :red
   expect [56.0, 57.0, 58.0, 59.0].any(y => sights_across(tab, 40, 60, y).has(:water))
+}
+
+// The mean green and red in a patch of the pool that's six wide.
+fn tone(tab: BrowserTab, left: F64) -> (Int, Int) {
+  seen = List.filled_by(60, i => color(tab, left + F64(i) * 0.1, 58.0 + F64(i * 7 % 60) * 0.13))
+  (seen.sum(it => Int(it.g)) / 60, seen.sum(it => Int(it.r)) / 60)
+}
+
+test "a wetted end looks darker and a dried one duller, in the close-up too" {
+  set_time_limit(120s)
+  tab = open_tray()
+  for (tool, x) in [("Water", 22.0), ("Sponge", 122.0)] {
+    tab.click(tool)
+    press(tab, x, 62)
+    wait(2s)
+    tab.pointer_up()
+  }
+
+  point(tab, 70, 20)
+  for _ in 0..2 {
+    wait(100ms)
+    (wet, plain, dry) = (tone(tab, 19), tone(tab, 70), tone(tab, 119))
+    expect wet.0 < plain.0 - 15 and wet.0 < dry.0 - 15
+    expect dry.0 - dry.1 < (plain.0 - plain.1) * 2 / 3
+    expect not sights_across(tab, 116, 128, 62).has(:solid)
+    tab.click("See the grains")
+  }
+}
+
+test "a drop of coloring shows in the close-up" {
+  set_time_limit(120s)
+  tab = open_tray()
+  tab.click("Color")
+  press(tab, 50, 62)
+  tab.pointer_up()
+  point(tab, 100, 20)
+  tab.click("See the grains")
+  wait(100ms)
+  (inside, beside) = (sights_across(tab, 46, 54, 62), sights_across(tab, 58, 66, 62))
+  expect inside.has(:red) and not inside.has(:liquid)
+  expect beside.has(:liquid) and not beside.has(:red)
 }
 
 test "the close-up shows separate grains, which are pale only where they've jammed" {

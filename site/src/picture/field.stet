@@ -1,8 +1,10 @@
 // Smears the grains over a grid of samples, so that they can be drawn as one smooth substance.
 import ../physics/dish { scene_height }
+import ../physics/dye { Dye }
 import ../physics/hardness
 import ../physics/paste { Paste }
 import ../physics/vector { Vector }
+import ../physics/wetness
 
 pub const samples_per_unit = 2.0
 
@@ -15,10 +17,13 @@ pub const edge_density = 0.72
 pub data Color { r: F64 = 0.0, g: F64 = 0.0, b: F64 = 0.0 }
 pub Color is vector
 
+pub fn Color.of(dye: Dye) -> Color { Color { r: dye.red, g: dye.green, b: dye.blue } }
+
 // All but `density` are sums that are weighted by it.
 pub data Sample {
   density: F64 = 0.0,
   hardness: F64 = 0.0,
+  dampness: F64 = 0.0,
   grit: F64 = 0.0,
   color: Color = Color {},
 }
@@ -34,12 +39,12 @@ pub type Field {
 pub fn Field.new(paste: Paste) -> Field {
   var field = Field.empty(Vector(paste.dish.scene_width(), scene_height))
   for i, grain in paste.grains {
-    dye = paste.dyes[i]
     sample = Sample {
       density: 1.0,
       hardness: hardness.fraction(paste.hardnesses[i]),
+      dampness: wetness.dampness(paste.wetnesses[i]),
       grit: grit(i),
-      color: Color { r: dye.red, g: dye.green, b: dye.blue },
+      color: Color.of(paste.dyes[i]),
     }
 
     field.smear(grain.position, sample)

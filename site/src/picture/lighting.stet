@@ -4,6 +4,9 @@ import ./field { Color, Field, Sample, edge_density }
 
 const chalk = Color { r: 1.08, g: 1.05, b: 0.96 }
 
+// Dry paste fades toward this, which is far too dark to pass for chalk.
+const putty = Color { r: 0.68, g: 0.68, b: 0.64 }
+
 // The paste's edge is rounded off over about twice this many samples.
 const bevel = 2
 
@@ -31,15 +34,25 @@ pub fn shade(field: Field) -> List<u8> {
   pixels
 }
 
+// Water darkens a color, and the lack of it dulls one.
+pub fn dampened(color: Color, dampness: F64) -> Color {
+  if dampness > 0.0 {
+    color * (1.0 - 0.36 * dampness)
+  } else {
+    color + (color - putty) * (0.5 * dampness)
+  }
+}
+
 // The light is above, to the left and in front.
 fn lit(sample: Sample, slope_x: F64, slope_y: F64) -> Color {
   facing = 1.0 / (1.0 + slope_x * slope_x + slope_y * slope_y).sqrt()
   diffuse = (0.3 * slope_x + 0.6 * slope_y + 0.74) * facing
   glint = max(0.0, (0.2 * slope_x + 0.55 * slope_y + 0.81) * facing - 0.93) / 0.07
-  dryness = sample.hardness
-  body = sample.color + (chalk - sample.color) * (0.86 * dryness)
-  texture = sample.grit * (0.012 + 0.035 * dryness)
-  body * (0.62 + 0.48 * diffuse + texture) + glint * glint * 0.6 * (1.0 - dryness)
+  liquid = dampened(sample.color, sample.dampness)
+  body = liquid + (chalk - liquid) * (0.86 * sample.hardness)
+  texture = sample.grit * (0.012 + 0.035 * sample.hardness + 0.02 * max(0.0, -sample.dampness))
+  gloss = 0.6 * (1.0 + 0.9 * sample.dampness) * (1.0 - sample.hardness)
+  body * (0.62 + 0.48 * diffuse + texture) + glint * glint * gloss
 }
 
 fn to_byte(level: F64) -> u8 { u8((level * 255.0).to_int_clamped(0, 255)) }
