@@ -67,7 +67,7 @@ button:hover:enabled { border-color: var(--mist) }
 .hint { margin: 0; color: var(--mist); font-size: 1rem; text-align: center }
 
 aside { display: grid; grid-template-columns: repeat(auto-fit, minmax(16rem, 1fr)); gap: 0.75rem; align-content: start }
-aside section { display: grid; gap: 0.6rem; align-content: start; padding: 0.9rem 1rem; border-radius: 1rem; background: var(--panel) }
+aside section, .why { display: grid; gap: 0.6rem; align-content: start; padding: 0.9rem 1rem; border-radius: 1rem; background: var(--panel) }
 h2 { display: flex; justify-content: space-between; align-items: baseline; margin: 0; font-size: 1.05rem }
 
 .liquid { --swatch: var(--mint) }
@@ -96,13 +96,15 @@ aside .mix { gap: 0.4rem }
 }
 
 .gauge span { position: absolute }
-.gauge .range { inset-block: 0.25rem; border-radius: 1rem; background: var(--night) }
+.gauge .range { inset-block: 0.25rem; border-radius: 1rem; background: var(--chalk) }
 .gauge .mean { inset-block: -0.25rem; width: 0.3rem; translate: -50%; border-radius: 1rem; background: var(--rubber); box-shadow: 0 0 0 1px var(--night) }
 
 .chores { display: grid; grid-template-columns: 1fr 1fr; gap: 0.5rem }
 
 @media (min-width: 62rem) {
   main { grid-template-columns: minmax(34rem, calc((100dvh - 12rem) * 1.75)) 17.5rem; justify-content: center }
+  aside { grid-row: span 2 }
+  .why { align-self: start }
 }
 
 @media (max-width: 44rem) {

@@ -25,6 +25,7 @@ view Page() {
       </div>
     </header>
     <div class="play"><Stage/><Toolbar/></div>
-    <aside><panel.MixGauge/><panel.GrainCount/><panel.ThingsToTry/><panel.Explanation/></aside>
+    <aside><panel.MixGauge/><panel.GrainCount/><panel.ThingsToTry/></aside>
+    <panel.Explanation/>
   </main>
 }

@@ -1,5 +1,5 @@
 import test_tabs { BrowserTab, becomes_true, css, open_blank_tab, wait }
-import ./helpers { canvas, open_tray, pixels_per_unit, press, sight }
+import ./helpers { canvas, open_tray, pixels_per_unit, press, reading, sight }
 import ./play/feats { Feat }
 
 with test_tabs
@@ -72,6 +72,26 @@ fn hold(tab: BrowserTab, keys: [Str], time: Duration) {
   for key in keys { tab.key_up(key) }
 }
 
+// Holds Space and sweeps from side to side, until the gauge reads this word.
+fn sweep_until(tab: BrowserTab, word: Str) {
+  tab.key_down("space")
+  for turn in 0..20 {
+    keys = ["shift", if turn % 2 == 0 { "left" } else { "right" }]
+    for key in keys { tab.key_down(key) }
+    is_there = becomes_true(1400ms, () => reading(tab) == word)
+    for key in keys { tab.key_up(key) }
+    if is_there { break }
+  }
+
+  tab.key_up("space")
+  expect reading(tab) == word
+}
+
+fn pick_up(tab: BrowserTab, button: Str) {
+  tab.press_in(button, "enter")
+  tab.focus(canvas())
+}
+
 // The pointer starts at (73.5, 44), just above the middle of the pool.
 fn do_by_keys(tab: BrowserTab, feat: Feat) {
   match feat {
@@ -99,6 +119,22 @@ fn do_by_keys(tab: BrowserTab, feat: Feat) {
       hold(tab, ["shift", "left"], 500ms)
       tab.key_up("space")
     }
+    :slide => {
+      for _ in 0..3 {
+        hold(tab, ["space"], 1200ms)
+        hold(tab, ["space", "left"], 1s)
+      }
+
+      pick_up(tab, "Finger")
+      hold(tab, ["shift", "down"], 200ms)
+      hold(tab, ["space", "shift", "right"], 333ms)
+    }
+    :rescue => {
+      pick_up(tab, "Water")
+      sweep_until(tab, "Runny")
+      pick_up(tab, "Sponge")
+      sweep_until(tab, "Just right")
+    }
   }
 }
 
@@ -106,10 +142,38 @@ test "each thing to try can be done with the keyboard alone" {
   set_time_limit(120s)
   feat = each(Feat.all)
   tab = open_tray()
-  tab.press_in(feat.invitation, "enter")
-  tab.focus(canvas())
+  pick_up(tab, feat.invitation)
   do_by_keys(tab, feat)
   expect becomes_true(6s, () => tab.texts(css(".done")).has(feat.invitation))
+}
+
+test "starting over is no rescue, and nor is a dab of the sponge afterward" {
+  set_time_limit(120s)
+  tab = open_tray()
+  pick_up(tab, "Water")
+  sweep_until(tab, "Runny")
+  tab.click("Start over")
+  tab.click("Sponge")
+  press(tab, 70, 60)
+  wait(200ms)
+  tab.pointer_up()
+  expect reading(tab) == "Just right" and tab.is_visible("0 of 9")
+}
+
+test "Water and Sponge work by touch" {
+  set_time_limit(120s)
+  tab = open_blank_tab()
+  tab.add_touch_screen()
+  tab.resize(360, 740)
+  tab.visit("/")
+  tab.set_frame_rate(30)
+  scale = pixels_per_unit(tab)
+  for (tool, word) in [("Water", "Thin"), ("Sponge", "Just right")] {
+    tab.tap(tool)
+    tab.finger_down(canvas(), 41.0 * scale, 60.0 * scale)
+    expect becomes_true(2s, () => reading(tab) == word)
+    tab.finger_up()
+  }
 }
 
 test "keys that are still down when the focus leaves the tray are let go" {

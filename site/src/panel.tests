@@ -97,11 +97,11 @@ test "a thing to try picks up its tool, and is ticked only once it has really be
   set_time_limit(120s)
   tab = open_tray()
   tab.click("Crack it like plaster")
-  expect tab.texts(css("[aria-pressed=true]")) == ["Punch"] and tab.is_visible("0 of 7")
+  expect tab.texts(css("[aria-pressed=true]")) == ["Punch"] and tab.is_visible("0 of 9")
   press(tab, 70, 30)
   tab.pointer_up()
   wait(2s)
-  expect tab.texts(css(".done")) == ["Crack it like plaster"] and tab.is_visible("1 of 7")
+  expect tab.texts(css(".done")) == ["Crack it like plaster"] and tab.is_visible("1 of 9")
 }
 
 test "the picture and every tool fit on a phone that's held sideways" {

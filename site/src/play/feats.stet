@@ -3,6 +3,7 @@ import ../physics/dish { floor_y }
 import ../physics/hardness { is_solid }
 import ../physics/paste { Paste }
 import ./census { Census }
+import ./gauge { Gauge }
 import ./hand { Hand }
 import ./tray { Tool, Tray }
 
@@ -14,6 +15,8 @@ pub table Feat | invitation: Str                 | tool: Tool {
   ball         | "Roll a firm ball"              | :palm
   drown        | "Bounce a marble, and drown it" | :marble
   mess         | "Make a mess on the table"      | :ladle
+  slide        | "Make it too runny to jam"      | :jug
+  rescue       | "Rescue it with the sponge"     | :sponge
 }
 
 pub fn happening(tray: Tray) -> List<Feat> { Feat.all.filter(feat => feat.is_happening(tray)) }
@@ -31,6 +34,10 @@ fn Feat.is_happening(self, tray: Tray) -> Bool {
       and is_jamming(hand, paste)
     :drown => tray.marbles.any(marble => marble.bounces == 1 and marble.is_drowned(paste))
     :mess => Census.of(paste).spilled >= 20
+    :slide => tray.strokes.has_slid_through
+
+    // Only the sponge can have taken the water out, since starting over forgets that it was runny.
+    :rescue => tray.has_been_runny and Gauge.of(paste).reading() == :just_right
   }
 }
 

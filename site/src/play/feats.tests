@@ -1,4 +1,6 @@
+import ../physics/dish { Dish }
 import ../physics/vector { Vector }
+import ../physics/wetness { driest, starting_mix, wettest }
 import ./helpers { Player }
 
 // All that happens while the pointer goes through these places, each after so many seconds.
@@ -58,4 +60,62 @@ test "a marble that's lowered in by the ladle hasn't bounced, even after a punch
   player.tray.obey(:release)
   player.wait(3.0)
   expect not happening(player.tray).has(:drown)
+}
+
+test "only a quick stroke that's in wetted paste and leaves it liquid shows it too runny to jam" {
+  set_time_limit(120s)
+  (mix, speed, y, is_ticked) = each(
+    (wettest, 90.0, 62.8, true),
+    (wettest, 40.0, 62.8, true),
+    (wettest, 400.0, 62.8, true),
+    (wettest, 20.0, 62.8, false),
+    (wettest, 90.0, 30.0, false),
+    (wettest, 90.0, 47.0, false),
+    (700_000, 90.0, 62.8, false),
+    (starting_mix, 20.0, 62.8, false),
+    (starting_mix, 90.0, 62.8, false),
+    (starting_mix, 90.0, 49.0, false),
+    (driest, 90.0, 62.8, false),
+  )
+  var player = Player(each(Dish.small, Dish.large), mix: mix)
+  _ = player.stroke(speed, y: y)
+  expect happening(player.tray).has(:slide) == is_ticked
+}
+
+test "a stroke through a wet patch counts, unless it runs on and jams" {
+  set_time_limit(120s)
+  var player = Player(:large)
+  for x in [30.0, 40.0, 50.0] { player.hold(:jug, x, 62.0, 1.5) }
+  player.tray.obey(:press(:finger, Vector(25.0, 62.0)))
+  player.wait(1.0)
+  (x, is_ticked) = each((50.0, true), (100.0, false))
+  player.drag(x, 62.0, (x - 25.0) / 90.0)
+  player.wait(0.5)
+  expect happening(player.tray).has(:slide) == is_ticked
+}
+
+test "stirring the wettest paste counts before it stops, but only with a finger" {
+  var player = Player(mix: wettest)
+  tool = each(Tool.finger, Tool.fist, Tool.jug)
+  player.sweep(tool, 64.0, 70.0, 1.5)
+  expect happening(player.tray).has(:slide) == (tool == :finger)
+}
+
+test "a rescue takes the gauge from Runny to Just right, and starting over forgets it was Runny" {
+  set_time_limit(120s)
+  (seconds, word, starts_over) =
+    each((4.0, "Runny", false), (4.0, "Runny", true), (1.6, "Thin", false))
+  var player = Player()
+  player.sweep(:jug, 62.0, 60.0, seconds)
+  expect Gauge.of(player.tray.paste).reading().word == word
+  if starts_over { player.tray.obey(:start_over) }
+  is_rescue = word == "Runny" and not starts_over
+
+  while Gauge.of(player.tray.paste).mean > 490_000 {
+    is_just_right = Gauge.of(player.tray.paste).mean <= 600_000
+    expect happening(player.tray).has(:rescue) == (is_rescue and is_just_right)
+    player.sweep(:sponge, 62.0, 400.0, 0.2)
+  }
+
+  expect happening(player.tray).has(:rescue) == is_rescue
 }

@@ -6,9 +6,11 @@ import ../physics/hardness
 import ../physics/paste { Paste }
 import ../physics/vector { Vector }
 import ../physics/wetness { starting_mix }
+import ./gauge { Gauge }
 import ./hand { Hand }
 import ./marble { Marble }
 import ./mixer { Mixer }
+import ./stroke { Strokes }
 
 const most_marbles = 12
 
@@ -23,6 +25,8 @@ pub type Tray {
   pub readonly marbles: List<Marble> = [],
   pub readonly marbles_dropped: Int = 0,
   pub readonly next_dye: Dye = :pink,
+  pub readonly strokes: Strokes = Strokes(),
+  pub readonly has_been_runny: Bool = false,
 }
   // The limit is written out, so that a slip in `most_marbles` can't change the claim too.
   claim @marbles.size <= 12
@@ -44,7 +48,9 @@ pub fn Tray.obey(edit self, command: Command) {
 
   // No command but Start over changes any grain's water by itself.
   claim if command == :start_over {
-    @mixer is none and every wetness in @paste.wetnesses { wetness == starting_mix }
+    @mixer is none
+      and not @has_been_runny
+      and every wetness in @paste.wetnesses { wetness == starting_mix }
   } else {
     @paste.wetnesses == old @paste.wetnesses
   }
@@ -132,6 +138,7 @@ fn Tray.tick(edit self, pointer: Vector) {
   if @mixer is not none {
     surface_y = @surface_y(pointer.x)
     if edit @mixer is some(mixer) { mixer.work(pointer, surface_y, edit @paste) }
+    if Gauge.of(@paste).reading() == :runny { @has_been_runny = true }
   }
 
   for edit marble in @marbles { marble.tick(@paste) }
@@ -141,6 +148,7 @@ fn Tray.tick(edit self, pointer: Vector) {
   if edit @hand is some(hand) { hand.body = bodies.remove(0) }
   for i, body in bodies { @marbles[i].body = body }
 
+  @strokes.tick(@hand, @paste)
   if @hand?.is_gone() == true { @hand = none }
 }
 

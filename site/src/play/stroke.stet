@@ -1,0 +1,53 @@
+// Watches a finger's quick strokes, for one that wetted paste fails to stop.
+import ../physics/grain { tick_seconds }
+import ../physics/paste { Paste }
+import ./gauge { reading_of }
+import ./hand { Hand }
+
+// The starting mix is sure to jam at this speed.
+const quick_speed = 35.0
+
+// A stroke has to go this far through wetted paste. It's judged when it ends, since it may yet jam,
+// but stirring that goes on and on is judged in parts.
+const least_length = 10.0
+const longest_part = 60.0
+
+// A finger with fewer grains than this so near it is only skimming the paste.
+const nearness = 6.0
+const least_grains = 30
+
+pub type Strokes {
+  pub readonly has_slid_through: Bool = false,
+
+  // These are about the stroke that's under way.
+  wet_length: F64 = 0.0,
+  has_jammed: Bool = false,
+}
+
+pub fn Strokes.new() -> Strokes { Strokes {} }
+
+pub fn Strokes.tick(edit self, hand: Hand?, paste: Paste) {
+  finger = hand else return @judge()
+  if finger.pose != :finger or finger.pace < quick_speed { return @judge() }
+
+  speed = finger.body.velocity.length()
+  if speed >= quick_speed and is_in_wetted(finger, paste) { @wet_length += speed * tick_seconds }
+  if paste.is_solid_near(finger.body.position, 12.0) { @has_jammed = true }
+  if @wet_length >= longest_part { @judge() }
+}
+
+fn Strokes.judge(edit self) {
+  is_clean = @wet_length >= least_length and not @has_jammed
+  self = Strokes { has_slid_through: @has_slid_through or is_clean }
+}
+
+fn is_in_wetted(finger: Hand, paste: Paste) -> Bool {
+  var count = 0, water = 0
+  for i, grain in paste.grains {
+    if not grain.position.is_within(nearness, finger.body.position) { continue }
+    count += 1
+    water += paste.wetnesses[i]
+  }
+
+  count >= least_grains and reading_of(water / count) is :thin | :runny
+}
