@@ -55,6 +55,11 @@ export fn start(dish: Dish) -> Engine {
 export fn advance(edit engine: Engine, commands: [Command], ticks: Int, pointer: Vector) {
   claim engine.tray.paste.grains.size == old engine.tray.paste.grains.size
 
+  // Unless the player starts over, only Water or Sponge, still held, can change the total of water.
+  claim if not commands.has(:start_over) and engine.tray.mixer is none {
+    engine.tray.paste.water() == old engine.tray.paste.water()
+  }
+
   for command in commands { engine.tray.obey(command) }
   engine.tray.advance(ticks, pointer)
 }

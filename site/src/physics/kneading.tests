@@ -1,9 +1,11 @@
 import math { tau }
 import ../play/helpers { Player }
 import ../play/tray { Tool }
+import ./wetness { Wetness, driest, starting_mix }
 
-fn rolled_for(seconds: Int, circle_radius: F64) -> Player {
-  var player = Player.pressing(:palm, 41.0, 24.0)
+fn rolled_for(seconds: Int, circle_radius: F64, mix: Wetness = starting_mix) -> Player {
+  var player = Player(mix: mix)
+  player.tray.obey(:press(:palm, Vector(41.0, 24.0)))
   for frame in 0..seconds * 60 {
     place = Vector(41.0, 24.0) + Vector.at_angle(F64(frame) / 30.0 * tau) * circle_radius
     player.drag(place.x, place.y, 1.0 / 60.0)
@@ -29,7 +31,7 @@ test "a ball stays firm and round for as long as it's rolled" {
 
 test "a ball melts when the hand stops, and then droops away" {
   set_time_limit(120s)
-  var player = rolled_for(2, 5.0)
+  var player = rolled_for(2, 5.0, mix: each(starting_mix, driest))
   player.wait(1.5)
   expect not player.tray.paste.is_solid_near(player.hand_position(), 12.0)
   expect held_within(12.0, player) > 150

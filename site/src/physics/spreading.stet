@@ -17,6 +17,11 @@ type Thousandths = Int where 0 <= it <= 500
 pub fn spread(edit wetnesses: [Wetness], bonds: [Bond], grains: [Grain]) {
   claim wetnesses.sum() == old wetnesses.sum()
 
+  // No grain ends up wetter or drier than every grain was.
+  claim every now in wetnesses {
+    (any was in old wetnesses { was <= now }) and (any was in old wetnesses { was >= now })
+  }
+
   // Paste that touches no other keeps its own.
   claim every i, now in wetnesses { is_bonded(bonds, i) or now == (old wetnesses)[i] }
 

@@ -93,6 +93,12 @@ test "any frenzy melts, and then one wipe leaves all the paste liquid in the dis
   expect Census.of(player.tray.paste) == Census { liquid: if dish == :small { 1680 } else { 3500 } }
 }
 
+test "any frenzy in the driest paste melts within eight seconds" (dish: Dish, seed: Seed) {
+  set_time_limit(120s)
+  var player = after_frenzy(dish, seed, mix: driest, tools: rough_tools)
+  expect player.settles_within(8)
+}
+
 test "starting over in the middle of any frenzy leaves a calm, full dish" (dish: Dish, seed: Seed) {
   set_time_limit(120s)
   var player = after_frenzy(dish, seed)
@@ -118,6 +124,16 @@ test "wiping up puts back all that was spilled, even if it's done twice" {
   player.tray.obey(:wipe_up)
   player.wait(5.0)
   expect Census.of(player.tray.paste) == Census { liquid: 1680 }
+}
+
+test "starting over brings back the starting mix, in which a stroke at 20 slides and 40 jams" {
+  set_time_limit(120s)
+  var player = Player(mix: each(driest, wettest))
+  player.tray.obey(:start_over)
+  expect player.tray.paste.wetnesses == List.filled(1680, starting_mix)
+  player.wait(0.5)
+  var other = copy player
+  expect player.stroke(20.0) == 0 and other.stroke(40.0) > 100
 }
 
 test "starting over takes the marbles out, and wiping up leaves them in" {
