@@ -1,5 +1,5 @@
 #!/bin/sh
-# Runs the frenzy test on 200 generated inputs, in a copy where any Int is a seed. Run it from the
+# Runs each frenzy test on 200 generated inputs, in a copy where any Int is a seed. Run it from the
 # project's top, after a change to the physics.
 set -e
 copy=$(mktemp -d)
