@@ -28,6 +28,9 @@ Choose a tool, and use it with a mouse or a finger. Or Tab to the tray, where Sp
 - Water and Sponge work only while they're held. They push nothing. They reach 11 grains to each side, most strongly at the pointer, and from the air all the way down to the pool or to a spill. They don't reach through the glass. Twenty seconds of sweeping takes the large dish to either end of the gauge.
 - Water spreads between touching grains, from wetter to drier: slowly at rest, and much sooner when stirred. Only Water, Sponge and Start over change the total.
 - Wetter paste is darker and glossier, and drier paste is duller. The gauge marks the mean of all the grains, spilled or not, and their range. It names the mean Dry, Thick, Just right, Thin or Runny, each of which has a fifth of the gauge.
+- The gauge's white bar is that range. When its ends have different words, a line under the gauge names them, as in "From Dry to Runny", and a screen reader gets it too. The line moves nothing as it comes and goes.
+- **Even it out**, under the gauge, brings all the paste that isn't counted as spilled to its own average wetness at once, even if it's in a ladle or in the air. It changes nothing else: not the spilled paste, the coloring, the marbles, a tool that's held or the things to try. It's grayed out while that paste is even. A spill that's wetter or drier still shows in the bar and the line, and can be evened out once it's wiped up.
+- Water is counted in whole millionths of the gauge, and evening out keeps the total exactly. So when it doesn't divide, grains all through the dish get one millionth more than the rest. A difference that small counts as even, and has no bar or line, even if it falls right between two words.
 - "Make it too runny to jam" takes a quick finger stroke, at least ten grains long, through paste that's Thin or Runny. It's ticked when the stroke ends, if nothing near the finger turned solid. "Rescue it with the sponge" takes the gauge from Runny back to Just right. Start over is no rescue, and forgets that it was Runny.
 
 ## The rules that it keeps
@@ -45,7 +48,7 @@ Choose a tool, and use it with a mouse or a finger. Or Tab to the tray, where Sp
 
 **It always softens once the stress is gone.**
 - Proved: at any wetness, a hard grain softens in every tick that its stress isn't over its threshold, and 100 such ticks in a row (five sixths of a simulated second) leave it wholly liquid.
-- Only tested: that the page keeps the ticks coming, and that the loads, and so the stress, die away when the paste is left alone. That's tried on spinning crumbs, and after five-second frenzies in both dishes, which have to melt within eight seconds, even in the driest paste. There, marbles or a ladle that press on the bottom can keep a film under them hard for several seconds. The proofs cover just two pieces of it, for loads up to a billion: the share of its load that a bond keeps in each step is under one, and it keeps no more than that while its grains are measured as neither parting nor closing. Measuring them, and joining those pieces, is only tested.
+- Only tested: that the page keeps the ticks coming, and that the loads, and so the stress, die away when the paste is left alone. That's tried on spinning crumbs, and after five-second frenzies in both dishes, which have to melt within eight seconds, even in the driest paste. There, marbles or a ladle that press on the bottom may keep a film under them hard while they do. The proofs cover just two pieces of it, for loads up to a billion: the share of its load that a bond keeps in each step is under one, and it keeps no more than that while its grains are measured as neither parting nor closing. Measuring them, and joining those pieces, is only tested.
 
 **Only Water, Sponge and Start over change the total of water.**
 - Proved: the total stays exactly the same through every other command, and through any time in which neither tool is held. Water never lowers it, Sponge never raises it, and each stops when it's let go. A wipe changes no grain's wetness, and Start over puts every grain back to the starting mix. The limits are part of a wetness's type, so no grain can pass one.
