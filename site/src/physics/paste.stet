@@ -5,6 +5,7 @@ import ./bonds { Bond }
 import ./cracks { Cracks }
 import ./dish { Dish, floor_y, grain_radius }
 import ./dye { Dye }
+import ./evening
 import ./grain { Grain, steps_per_tick }
 import ./hardness { Hardness, jamming_stress }
 import ./spreading
@@ -57,6 +58,10 @@ pub spec fn Paste.is_at_rest(self) -> Bool {
   @bonds.is_empty()
     and (every hardness in @hardnesses { hardness == 0 })
     and (every grain in @grains { identical(grain.velocity, Vector {}) })
+}
+
+pub spec fn Paste.differs_only_in_water(self, other: Paste) -> Bool {
+  identical(self, Paste { ..other, wetnesses: @wetnesses })
 }
 
 pub fn Paste.new(dish: Dish) -> Paste {
@@ -187,6 +192,19 @@ fn soak_share(offset: Vector) -> Int {
   scaled = Vector(offset.x / soak_half_width, offset.y / soak_half_height)
   (1000.0 * (1.0 - scaled.dot(scaled))).to_int_clamped(0, 1000)
 }
+
+// Brings all the paste that isn't spilled to its average wetness.
+pub fn Paste.even_out(edit self) {
+  claim @differs_only_in_water(old self)
+  claim @is_even() and @water() == old @water()
+  claim every i, grain in @grains {
+    @dish.is_under(grain.position) or @wetnesses[i] == (old @wetnesses)[i]
+  }
+
+  evening.even_out(edit @wetnesses, @grains, @dish)
+}
+
+pub fn Paste.is_even(self) -> Bool { evening.is_even(@wetnesses, @grains, @dish) }
 
 // Gathers the grains that are on the table or the rim into a dollop, which falls into the dish.
 pub fn Paste.wipe_up(edit self) {

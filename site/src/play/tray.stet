@@ -16,7 +16,7 @@ const most_marbles = 12
 
 pub type Tool = finger | fist | ladle | palm | marble | dropper | jug | sponge
 
-pub type Command = press(tool: Tool, at: Vector) | release | wipe_up | start_over
+pub type Command = press(tool: Tool, at: Vector) | release | wipe_up | even_out | start_over
 
 pub type Tray {
   pub readonly paste: Paste,
@@ -46,20 +46,31 @@ pub fn Tray.obey(edit self, command: Command) {
     @hand is none and @marbles.is_empty() and @paste.is_at_rest()
   }
 
-  // No command but Start over changes any grain's water by itself.
+  // No command but Start over and Even it out changes any grain's water by itself.
   claim if command == :start_over {
     @mixer is none
       and not @has_been_runny
       and every wetness in @paste.wetnesses { wetness == starting_mix }
+  } else if command == :even_out {
+    @paste.is_even() and @paste.water() == old @paste.water()
   } else {
     @paste.wetnesses == old @paste.wetnesses
+  }
+
+  // Evening out changes nothing but the wetness of paste that isn't spilled.
+  claim if command == :even_out {
+    identical(self, Tray { ..old self, paste: @paste })
+      and @paste.differs_only_in_water(old @paste)
+      and every i, grain in @paste.grains {
+        @paste.dish.is_under(grain.position) or @paste.wetnesses[i] == (old @paste.wetnesses)[i]
+      }
   }
 
   // Water and Sponge are at work from when they're pressed until they're let go, and no longer.
   claim match command {
     :press(:jug, _) => @mixer?.kind == :jug
     :press(:sponge, _) => @mixer?.kind == :sponge
-    :wipe_up => identical(@mixer, old @mixer)
+    :wipe_up | :even_out => identical(@mixer, old @mixer)
     else => @mixer is none
   }
 
@@ -67,6 +78,7 @@ pub fn Tray.obey(edit self, command: Command) {
     :press(tool, at) => @press(tool, at)
     :release => @release()
     :wipe_up => @paste.wipe_up()
+    :even_out => @paste.even_out()
     :start_over => self = Tray(@paste.dish)
   }
 }

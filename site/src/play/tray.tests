@@ -1,7 +1,8 @@
 import random
-import ../physics/paste { arranged, mixed }
+import ../physics/paste { arranged, mixed, streaked }
 import ../physics/wetness { Wetness, driest, starting_mix, wettest }
 import ./census { Census }
+import ./feats
 import ./helpers { Player }
 
 pub fn tray_of(dish: Dish, mix: Wetness) -> Tray { Tray { paste: mixed(dish, mix) } }
@@ -193,4 +194,73 @@ test "each drop of coloring is the next color" {
   var player = Player()
   for x in [20.0, 34.0, 48.0, 62.0] { player.tray.obey(:press(:dropper, Vector(x, 60.0))) }
   expect Dye.all.all(dye => player.tray.paste.dyes.has(dye))
+}
+
+// A calm dish, with one wetness in this percentage of its grains from the left.
+pub fn with_streak(dish: Dish, percent: Int, left: Wetness, rest: Wetness) -> Player {
+  paste = Player(dish).tray.paste
+  Player { tray: Tray { paste: streaked(paste, paste.grains.size * percent / 100, left, rest) } }
+}
+
+test "a dry half and a wet half even out to the starting mix, where 12 slides and 40 jams" {
+  set_time_limit(120s)
+  var player = with_streak(each(Dish.small, Dish.large), 50, driest, wettest)
+  expect not player.tray.paste.is_even()
+  player.tray.obey(:even_out)
+  expect player.tray.paste.wetnesses.all(wetness => wetness == starting_mix)
+  var other = copy player
+  expect player.stroke(12.0) == 0 and other.stroke(40.0) > 100
+}
+
+test "evening out leaves the coloring and a sunken marble as they were, and splashes nothing" {
+  set_time_limit(120s)
+  dish = each(Dish.small, Dish.large)
+  var player = with_streak(dish, 50, driest, wettest)
+  player.hold(:dropper, dish.middle(), 62.0, 0.1)
+  player.hold(:marble, dish.middle() + each(-15.0, 15.0), 10.0, 10.0)
+  expect player.tray.marbles[0].body.position.y > 69.0 and player.tray.paste.dyes.has(:pink)
+
+  before = copy player.tray
+  player.tray.obey(:even_out)
+  expect player.tray.paste.grains == before.paste.grains and player.tray.marbles == before.marbles
+  for _ in 0..20 {
+    player.wait(0.1)
+    expect player.grains_above(48.0) == before.paste.grains.count(it => it.position.y < 48.0)
+    expect player.tray.marbles[0].body.position.y > 69.0 and player.tray.paste.is_even()
+  }
+
+  expect player.tray.paste.dyes == before.paste.dyes
+}
+
+test "evening out takes in a drop in the air, and a spill only once it's wiped up" {
+  paste = arranged(:small, [(Vector(5.0, 75.5), 0), (Vector(11.2, 5.0), 0)])
+  var tray = Tray { paste: streaked(paste, 2, wettest, driest) }
+  tray.obey(:even_out)
+  expect tray.paste.wetnesses[0] == wettest and tray.paste.is_even()
+  expect tray.paste.wetnesses[1..].all(wetness => wetness is 595 | 596)
+
+  tray.obey(:wipe_up)
+  expect not tray.paste.is_even()
+  tray.obey(:even_out)
+  expect tray.paste.wetnesses.all(wetness => wetness is 1190 | 1191)
+  expect tray.paste.water() == 2_000_000
+}
+
+test "evening out is no rescue, however near the gauge is to Just right" {
+  var tray = Tray { paste: streaked(Paste(:small), 1, 603_000, 600_000), has_been_runny: true }
+  expect Gauge.of(tray.paste).mean == 600_001 and feats.happening(tray).is_empty()
+  tray.obey(:even_out)
+  expect feats.happening(tray).is_empty()
+}
+
+test "any frenzy that's evened out keeps its water, ticks nothing more, and still melts" (
+  dish: Dish,
+  seed: Seed,
+) {
+  set_time_limit(120s)
+  var player = after_frenzy(dish, seed)
+  (water, happening) = (player.tray.paste.water(), feats.happening(player.tray))
+  player.tray.obey(:even_out)
+  expect player.tray.paste.is_even() and feats.happening(player.tray) == happening
+  expect player.settles_within(8) and player.tray.paste.water() == water
 }

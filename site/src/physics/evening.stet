@@ -1,0 +1,53 @@
+// Evens out the water in all the paste that isn't spilled.
+import ./dish { Dish }
+import ./grain { Grain }
+import ./wetness { Wetness, driest, wettest }
+
+// Water comes in whole units, so paste can't always be made any more even than this.
+pub fn are_alike(a: Wetness, b: Wetness) -> Bool { (a - b).abs() <= 1 }
+
+pub fn is_even(wetnesses: [Wetness], grains: [Grain], dish: Dish) -> Bool {
+  require wetnesses.size == grains.size
+  claim result == every i, a in grains {
+    every j, b in grains {
+      if dish.is_under(a.position) and dish.is_under(b.position) {
+        wetnesses[i] <= wetnesses[j] + 1
+      }
+    }
+  }
+
+  var least: Wetness = wettest, most: Wetness = driest
+  for i, grain in grains {
+    if not dish.is_under(grain.position) { continue }
+    least = min(least, wetnesses[i])
+    most = max(most, wetnesses[i])
+    if not are_alike(least, most) { return false }
+  }
+
+  true
+}
+
+pub fn even_out(edit wetnesses: [Wetness], grains: [Grain], dish: Dish) {
+  require wetnesses.size == grains.size
+  claim wetnesses.sum() == old wetnesses.sum()
+  claim is_even(wetnesses, grains, dish)
+  claim every i, grain in grains {
+    dish.is_under(grain.position) or wetnesses[i] == (old wetnesses)[i]
+  }
+
+  var count = 0, water = 0
+  for i, grain in grains {
+    if not dish.is_under(grain.position) { continue }
+    count += 1
+    water += wetnesses[i]
+  }
+
+  // What's lost to rounding is carried on to the next grain, so the odd units end up scattered, and
+  // not in a streak of their own.
+  var carry = 0
+  for i, grain in grains {
+    if not dish.is_under(grain.position) { continue }
+    wetnesses[i] = (water + carry) / count
+    carry = (water + carry) % count
+  }
+}
