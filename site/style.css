@@ -85,6 +85,7 @@ h2 { display: flex; justify-content: space-between; align-items: baseline; margi
 aside .mix { gap: 0.4rem }
 .mix strong { color: var(--rubber) }
 .mix .ends { display: flex; justify-content: space-between; color: var(--mist); font-size: 0.8rem; line-height: 1 }
+.mix button { min-height: 2.75rem }
 
 /* The track has a band for each of the gauge's five words. */
 .gauge {

@@ -1,5 +1,5 @@
 import test_tabs { BrowserTab, open_blank_tab, wait }
-import ./helpers { canvas, color, open_tray, pixels_per_unit, point, press, sight, sights_across }
+import ./helpers { canvas, color, open_tray, pixels_per_unit, point, press, sight, sights_across, tone }
 
 with test_tabs
 
@@ -168,12 +168,6 @@ test "the sponge waits at the pointer, and goes down to the paste to soak" {
   wait(200ms)
   expect sight(tab, 52, 25) == :wall and sight(tab, 52, 54) == :red
   expect [56.0, 57.0, 58.0, 59.0].any(y => sights_across(tab, 40, 60, y).has(:water))
-}
-
-// The mean green and red in a patch of the pool that's six wide.
-fn tone(tab: BrowserTab, left: F64) -> (Int, Int) {
-  seen = List.filled_by(60, i => color(tab, left + F64(i) * 0.1, 58.0 + F64(i * 7 % 60) * 0.13))
-  (seen.sum(it => Int(it.g)) / 60, seen.sum(it => Int(it.r)) / 60)
 }
 
 test "a wetted end looks darker and a dried one duller, in the close-up too" {

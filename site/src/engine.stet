@@ -43,6 +43,7 @@ pub data Frame {
   next_dye: Dye,
   census: Census,
   gauge: Gauge,
+  is_even: Bool,
   feats: List<Feat>,
 }
 
@@ -67,6 +68,7 @@ export fn advance(edit engine: Engine, commands: [Command], ticks: Int, pointer:
 export fn frame(engine: Engine, shows_grains: Bool) -> Frame {
   claim result.census == Census.of(engine.tray.paste)
   claim result.gauge == Gauge.of(engine.tray.paste)
+  claim result.is_even == engine.tray.paste.is_even()
   claim result.census.total() == engine.tray.paste.grains.size
   claim if result.look is :grainy(close_up) {
     close_up.liquid.size + close_up.solid.size == engine.tray.paste.grains.size
@@ -90,6 +92,7 @@ export fn frame(engine: Engine, shows_grains: Bool) -> Frame {
     next_dye: tray.next_dye,
     census: Census.of(tray.paste),
     gauge: Gauge.of(tray.paste),
+    is_even: tray.paste.is_even(),
     feats: feats.happening(tray),
   }
 }

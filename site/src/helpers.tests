@@ -61,3 +61,9 @@ pub fn sight(tab: BrowserTab, x: F64, y: F64) -> Sight {
 pub fn sights_across(tab: BrowserTab, left: Int, right: Int, y: F64) -> List<Sight> {
   List.filled_by((right - left) * 4, i => sight(tab, F64(left) + F64(i) / 4.0, y))
 }
+
+// The mean green and red in a patch of the pool that's six wide.
+pub fn tone(tab: BrowserTab, left: F64) -> (Int, Int) {
+  seen = List.filled_by(60, i => color(tab, left + F64(i) * 0.1, 58.0 + F64(i * 7 % 60) * 0.13))
+  (seen.sum(it => Int(it.g)) / 60, seen.sum(it => Int(it.r)) / 60)
+}

@@ -28,6 +28,9 @@ pub view MixGauge() {
       <span class="mean" style.left="{@mean}%"></span>
     </div>
     <div class="ends" aria-hidden="true"><span>"Drier"</span><span>"Wetter"</span></div>
+    <button disabled={stage.is_even} on.click={controls.send(:even_out)}>
+      <Icon name={icons.blend}/>"Even it out"
+    </button>
   </section>
 }
 

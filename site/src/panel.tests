@@ -1,5 +1,5 @@
 import test_tabs { BrowserTab, css, open_blank_tab, wait }
-import ./helpers { open_tray, point, press, reading, sights_across }
+import ./helpers { open_tray, point, press, reading, sights_across, tone }
 
 with test_tabs
 
@@ -122,4 +122,74 @@ test "all eight tools are easy to hit and to read, with no sideways scrolling" {
   expect boxes.all(box => box.x + box.width <= F64(width) and box.y + box.height <= F64(height))
   expect not tab.overflows_horizontally(css("html"))
   expect not tab.overflows_horizontally(css(".tools button", text: "Sponge"))
+}
+
+fn soak(tab: BrowserTab, tool: Str, x: F64, time: Duration) {
+  tab.click(tool)
+  press(tab, x, 62)
+  wait(time)
+  tab.pointer_up()
+  wait(100ms)
+}
+
+fn open_phone() -> BrowserTab {
+  tab = open_blank_tab()
+  tab.add_touch_screen()
+  tab.resize(360, 740)
+  tab.visit("/")
+  tab.set_frame_rate(30)
+  wait(200ms)
+  tab
+}
+
+test "one press makes a dry end and a wet end look alike, and leaves the coloring" {
+  set_time_limit(120s)
+  tab = open_tray()
+  expect tab.is_disabled("Even it out")
+  soak(tab, "Sponge", 22, 2s)
+  soak(tab, "Water", 125, 2s)
+  soak(tab, "Color", 70, 100ms)
+  expect reading(tab) == "Just right" and marks(tab) == [0, 50, 100]
+  expect tone(tab, 122).0 < tone(tab, 19).0 - 15
+
+  tab.click("Even it out")
+  for _ in 0..2 {
+    wait(100ms)
+    (left, right) = (tone(tab, 19), tone(tab, 122))
+    expect (left.0 - right.0).abs() < 8 and (left.1 - right.1).abs() < 8
+    expect sights_across(tab, 66, 74, 64).has(:red)
+    tab.click("See the grains")
+  }
+
+  expect reading(tab) == "Just right" and marks(tab) == [50, 50, 50]
+  expect tab.is_disabled("Even it out")
+}
+
+test "the keys reach Even it out, which ticks nothing, and go on from there" {
+  set_time_limit(120s)
+  tab = open_tray()
+  for x in [22.0, 44.0] { soak(tab, "Water", x, 1500ms) }
+  expect reading(tab) == "Thin"
+  tab.focus("Sponge")
+  tab.press("tab")
+  expect tab.is_focused("Even it out")
+  tab.press(each("enter", "space"))
+  wait(100ms)
+  expect reading(tab) == "Thin" and tab.is_disabled("Even it out") and tab.is_visible("0 of 9")
+  expect marks(tab).min() == marks(tab).max()
+  tab.press("tab")
+  expect tab.is_focused("Start over")
+}
+
+test "on a phone, Even it out is under the gauge and easy to tap" {
+  set_time_limit(120s)
+  tab = open_phone()
+  (box, gauge) = (tab.bounding_box("Even it out"), tab.bounding_box(css(".gauge")))
+  expect box.width >= 200.0 and box.height >= 44.0 and box.y > gauge.y + gauge.height
+  expect box.x + box.width <= 360.0 and not tab.overflows_horizontally(css("html"))
+  soak(tab, "Water", 20, 500ms)
+  expect tab.is_enabled("Even it out")
+  tab.tap("Even it out")
+  wait(100ms)
+  expect tab.is_disabled("Even it out")
 }

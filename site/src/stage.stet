@@ -13,6 +13,7 @@ import ./play/gauge { Gauge }
 
 pub var census = Census { liquid: grain_count(controls.dish) }
 pub var gauge = Gauge { driest: starting_mix, mean: starting_mix, wettest: starting_mix }
+pub var is_even = true
 pub var feats_done = Set<Feat>()
 
 fn animate(canvas: HTMLCanvasElement) {
@@ -29,6 +30,7 @@ fn animate(canvas: HTMLCanvasElement) {
     easel.draw(frame, controls.tool, controls.pointer)
     @census = frame.census
     @gauge = frame.gauge
+    @is_even = frame.is_even
     for feat in frame.feats { @feats_done.add(feat) }
   }
 }
