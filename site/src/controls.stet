@@ -56,6 +56,13 @@ pub fn pointer_up(event: PointerEvent) {
   if @holder == Holder.pointer(event.id) { let_go() }
 }
 
+// Whether a finger has lifted from a button while another holds the hand down. A browser makes no
+// click of that.
+pub fn is_second_tap(event: PointerEvent) -> Bool {
+  is_on_button = 0.0 <= event.x <= event.width and 0.0 <= event.y <= event.height
+  event.touch and is_on_button and @holder is some(:pointer(_))
+}
+
 fn place_of(event: PointerEvent) -> Vector {
   Vector(event.x, event.y) * (@dish.scene_width() / max(1.0, event.width))
 }

@@ -1,5 +1,5 @@
 import test_tabs { BrowserTab, becomes_true, css, open_blank_tab, wait }
-import ./helpers { canvas, open_tray, pixels_per_unit, press, reading, sight }
+import ./helpers { canvas, open_tray, pixels_per_unit, point, press, reading, sight }
 import ./play/feats { Feat }
 
 with test_tabs
@@ -217,4 +217,50 @@ test "the arrow keys stop at the picture's edge, and are explained once the tray
   hold(tab, ["shift", "left"], 2s)
   hold(tab, ["right"], 2500ms)
   expect sight(tab, 30, 40) == :glove
+}
+
+// Leaves a wet patch at the right, and chooses the finger again.
+fn wet_a_patch(tab: BrowserTab) {
+  tab.click("Water")
+  press(tab, 120, 62)
+  wait(300ms)
+  tab.pointer_up()
+  tab.click("Finger")
+  expect tab.is_enabled("Even it out")
+}
+
+test "a click on Even it out doesn't lift a hand that the space bar is holding down" {
+  set_time_limit(120s)
+  tab = open_tray()
+  wet_a_patch(tab)
+  tab.focus(canvas())
+  point(tab, 40, 66)
+  tab.key_down("space")
+  wait(500ms)
+  tab.click("Even it out")
+  wait(500ms)
+  expect tab.is_disabled("Even it out") and sight(tab, 40, 58) == :sunken_glove
+  tab.key_up("space")
+  wait(100ms)
+  expect sight(tab, 40, 58) == :glove
+}
+
+test "a second finger can press Even it out while the first stays in the paste" {
+  set_time_limit(120s)
+  tab = open_blank_tab()
+  tab.add_touch_screen()
+  tab.visit("/")
+  tab.set_frame_rate(30)
+  wet_a_patch(tab)
+  scale = pixels_per_unit(tab)
+  tab.finger_down(canvas(), 40.0 * scale, 66.0 * scale)
+  wait(500ms)
+
+  // One that slides off the button has changed its mind.
+  (y, is_pressed) = each((20.0, true), (-40.0, false))
+  tab.finger_down("Even it out", 50.0, 20.0, finger: 2)
+  if not is_pressed { tab.finger_move("Even it out", 50.0, y, finger: 2) }
+  tab.finger_up(finger: 2)
+  wait(500ms)
+  expect tab.is_disabled("Even it out") == is_pressed and sight(tab, 40, 58) == :sunken_glove
 }

@@ -28,7 +28,13 @@ pub view MixGauge() {
       <span class="mean" style.left="{@mean}%"></span>
     </div>
     <div class="ends" aria-hidden="true"><span>"Drier"</span><span>"Wetter"</span></div>
-    <button disabled={stage.is_even} on.click={controls.send(:even_out)}>
+    // A click leaves the focus where it is, since the tray lets go of its keys when it loses it.
+    <button
+      disabled={stage.is_even}
+      on.mousedown={event.prevent_default()}
+      on.click={controls.send(:even_out)}
+      on.pointerup={if controls.is_second_tap(event) { controls.send(:even_out) }}
+    >
       <Icon name={icons.blend}/>"Even it out"
     </button>
   </section>
