@@ -87,6 +87,9 @@ aside .mix { gap: 0.4rem }
 .mix .ends { display: flex; justify-content: space-between; color: var(--mist); font-size: 0.8rem; line-height: 1 }
 .mix button { min-height: 2.75rem }
 
+/* This keeps its room while it's empty, so that nothing shifts. */
+.range-words { height: 1lh; margin: 0; font-size: 0.85rem; line-height: 1; text-align: center; white-space: nowrap }
+
 /* The track has a band for each of the gauge's five words. */
 .gauge {
   position: relative;

@@ -28,6 +28,7 @@ pub view MixGauge() {
       <span class="mean" style.left="{@mean}%"></span>
     </div>
     <div class="ends" aria-hidden="true"><span>"Drier"</span><span>"Wetter"</span></div>
+    <p class="range-words" aria-live="polite">{stage.gauge.range_in_words() else ""}</p>
     // A click leaves the focus where it is, since the tray lets go of its keys when it loses it.
     <button
       disabled={stage.is_even}

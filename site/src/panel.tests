@@ -132,6 +132,8 @@ fn soak(tab: BrowserTab, tool: Str, x: F64, time: Duration) {
   wait(100ms)
 }
 
+fn range_words(tab: BrowserTab) -> Text { tab.texts(css(".range-words")).join("") }
+
 fn open_phone() -> BrowserTab {
   tab = open_blank_tab()
   tab.add_touch_screen()
@@ -145,11 +147,12 @@ fn open_phone() -> BrowserTab {
 test "one press makes a dry end and a wet end look alike, and leaves the coloring" {
   set_time_limit(120s)
   tab = open_tray()
-  expect tab.is_disabled("Even it out")
+  expect tab.is_disabled("Even it out") and range_words(tab) == ""
   soak(tab, "Sponge", 22, 2s)
   soak(tab, "Water", 125, 2s)
   soak(tab, "Color", 70, 100ms)
   expect reading(tab) == "Just right" and marks(tab) == [0, 50, 100]
+  expect range_words(tab) == "From Dry to Runny"
   expect tone(tab, 122).0 < tone(tab, 19).0 - 15
 
   tab.click("Even it out")
@@ -162,21 +165,22 @@ test "one press makes a dry end and a wet end look alike, and leaves the colorin
   }
 
   expect reading(tab) == "Just right" and marks(tab) == [50, 50, 50]
-  expect tab.is_disabled("Even it out")
+  expect tab.is_disabled("Even it out") and range_words(tab) == ""
+  expect tab.bounding_box(css(".range")).width < 0.1
 }
 
 test "the keys reach Even it out, which ticks nothing, and go on from there" {
   set_time_limit(120s)
   tab = open_tray()
   for x in [22.0, 44.0] { soak(tab, "Water", x, 1500ms) }
-  expect reading(tab) == "Thin"
+  expect reading(tab) == "Thin" and range_words(tab) == "From Just right to Runny"
   tab.focus("Sponge")
   tab.press("tab")
   expect tab.is_focused("Even it out")
   tab.press(each("enter", "space"))
   wait(100ms)
   expect reading(tab) == "Thin" and tab.is_disabled("Even it out") and tab.is_visible("0 of 9")
-  expect marks(tab).min() == marks(tab).max()
+  expect marks(tab).min() == marks(tab).max() and range_words(tab) == ""
   tab.press("tab")
   expect tab.is_focused("Start over")
 }
@@ -192,4 +196,27 @@ test "on a phone, Even it out is under the gauge and easy to tap" {
   tab.tap("Even it out")
   wait(100ms)
   expect tab.is_disabled("Even it out")
+}
+
+test "the line that names the range shifts nothing, and goes when the player starts over" {
+  set_time_limit(120s)
+  (width, height) = each((360, 740), (600, 900), (800, 380), (1400, 1000))
+  tab = open_blank_tab()
+  tab.resize(width, height)
+  tab.visit("/")
+  tab.set_frame_rate(30)
+  tab.click("Water")
+  parts = css("canvas, button")
+  before = tab.bounding_boxes(parts)
+
+  soak(tab, "Water", 18, 2s)
+  expect range_words(tab) == "From Just right to Runny" and tab.is_enabled("Even it out")
+  expect tab.bounding_boxes(parts) == before and not tab.overflows_horizontally(css(".mix"))
+
+  // A screen reader would skip it in either of these.
+  expect tab.count(css("[aria-hidden=true] .range-words, [role=meter] .range-words")) == 0
+
+  tab.click("Start over")
+  wait(100ms)
+  expect range_words(tab) == "" and tab.is_disabled("Even it out")
 }

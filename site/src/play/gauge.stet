@@ -1,4 +1,5 @@
 // How wet the paste is, as the page shows it.
+import ../physics/evening { are_alike }
 import ../physics/paste { Paste }
 import ../physics/wetness { Wetness }
 
@@ -35,3 +36,17 @@ pub fn Gauge.of(paste: Paste) -> Gauge {
 }
 
 pub fn Gauge.reading(self) -> Reading { reading_of(@mean) }
+
+// The odd units that evening out leaves aren't a range, even if they fall between two words.
+pub fn Gauge.range_in_words(self) -> Text? {
+  (from, to) = (reading_of(@driest), reading_of(@wettest))
+  if from == to or are_alike(@driest, @wettest) { return none }
+  "From {from.word} to {to.word}"
+}
+
+// With nothing spilled, a press of Even it out leaves no bar and no line.
+pub proof fn even_paste_has_no_range(paste: Paste) {
+  require paste.is_even() and every grain in paste.grains { paste.dish.is_under(grain.position) }
+  claim Gauge.of(paste).wettest - Gauge.of(paste).driest <= 1
+  claim Gauge.of(paste).range_in_words() is none
+}
