@@ -1,5 +1,7 @@
 import test_tabs { BrowserTab, open_blank_tab, wait }
-import ./helpers { canvas, color, open_tray, pixels_per_unit, point, press, sight, sights_across, tone }
+import ./helpers {
+  canvas, color, open_tray, pixels_per_unit, point, press, sight, sights_across, tone,
+}
 
 with test_tabs
 

@@ -18,6 +18,11 @@ pub fn is_even(wetnesses: [Wetness], grains: [Grain], dish: Dish) -> Bool {
 
   var least: Wetness = wettest, most: Wetness = driest
   for i, grain in grains {
+    invariant most <= least + 1
+    invariant every j in 0..i {
+      if dish.is_under(grains[j].position) { least <= wetnesses[j] <= most }
+    }
+
     if not dish.is_under(grain.position) { continue }
     least = min(least, wetnesses[i])
     most = max(most, wetnesses[i])
@@ -35,8 +40,12 @@ pub fn even_out(edit wetnesses: [Wetness], grains: [Grain], dish: Dish) {
     dish.is_under(grain.position) or wetnesses[i] == (old wetnesses)[i]
   }
 
+  spec was = wetnesses
   var count = 0, water = 0
   for i, grain in grains {
+    invariant count == count_in_dish(grains[..i], dish)
+    invariant water == water_in_dish(was, grains[..i], dish) and water >= 0
+
     if not dish.is_under(grain.position) { continue }
     count += 1
     water += wetnesses[i]
@@ -46,8 +55,30 @@ pub fn even_out(edit wetnesses: [Wetness], grains: [Grain], dish: Dish) {
   // not in a streak of their own.
   var carry = 0
   for i, grain in grains {
+    invariant carry >= 0 and (carry < count or carry == 0)
+    invariant every j in i..grains.size { wetnesses[j] == was[j] }
+    invariant every j in 0..i {
+      if dish.is_under(grains[j].position) { 0 <= wetnesses[j] - water / count <= 1 }
+    }
+
+    // What has been handed out and what's carried come to the average for each grain so far.
+    invariant (wetnesses.sum() - was.sum() + water_in_dish(was, grains[..i], dish)) * count + carry
+      == water * count_in_dish(grains[..i], dish)
+    invariant if count == 0 { wetnesses.sum() == was.sum() }
+
     if not dish.is_under(grain.position) { continue }
     wetnesses[i] = (water + carry) / count
     carry = (water + carry) % count
   }
+}
+
+spec fn count_in_dish(grains: [Grain], dish: Dish) -> Int {
+  grains.count(grain => dish.is_under(grain.position))
+}
+
+spec fn water_in_dish(wetnesses: [Wetness], grains: [Grain], dish: Dish) -> Int {
+  if grains.is_empty() or grains.size > wetnesses.size { return 0 }
+  last = grains.size - 1
+  water_in_dish(wetnesses, grains[..last], dish)
+    + if dish.is_under(grains[last].position) { wetnesses[last] } else { 0 }
 }

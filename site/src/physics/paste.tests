@@ -19,7 +19,10 @@ pub fn mixed(dish: Dish, wetness: Wetness) -> Paste {
 // The same paste, with one wetness in this many of its leftmost grains, and another in the rest.
 pub fn streaked(take paste: Paste, count: Int, left: Wetness, rest: Wetness) -> Paste {
   from_left = List.filled_by(paste.grains.size, i => i).sorted_by(i => paste.grains[i].position.x)
-  for rank, i in from_left { paste.wetnesses[i] = if rank < count { left } else { rest } }
+  for rank, i in from_left {
+    paste.wetnesses[i] = if rank < count { left } else { rest }
+  }
+
   paste
 }
 
