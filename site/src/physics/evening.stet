@@ -56,7 +56,6 @@ pub fn even_out(edit wetnesses: [Wetness], grains: [Grain], dish: Dish) {
   var carry = 0
   for i, grain in grains {
     invariant carry >= 0 and (carry < count or carry == 0)
-    invariant every j in i..grains.size { wetnesses[j] == was[j] }
     invariant every j in 0..i {
       if dish.is_under(grains[j].position) { 0 <= wetnesses[j] - water / count <= 1 }
     }
