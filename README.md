@@ -52,9 +52,15 @@ Choose a tool, and use it with a mouse or a finger. Or Tab to the tray, where Sp
 
 **Only Water, Sponge and Start over change the total of water.**
 - Proved: the total stays exactly the same through every other command, and through any time in which neither tool is held. Water never lowers it, Sponge never raises it, and each stops when it's let go. A wipe changes no grain's wetness, and Start over puts every grain back to the starting mix. The limits are part of a wetness's type, so no grain can pass one.
-- Proved: water passes between two grains only from the wetter to the drier, and never so far that they change places. A grain with no bond keeps its own. Adding or taking water moves no grain, and changes none on the other side of the glass.
+- Proved: as it spreads, water passes between two grains only from the wetter to the drier, and never so far that they change places. A grain with no bond keeps its own. Adding or taking water moves no grain, and changes none on the other side of the glass.
 - Proved: the gauge is given the mean of all the grains, rounded down, and the driest and the wettest of them.
 - Only tested: that the tools and the spreading do anything at all, how far they reach and how quickly, which side of the glass a grain is on, that the page passes on a letting go, and the gauge's words and marks.
+
+**After Even it out, all the paste in the dish is equally wet, and nothing else has changed.**
+- Proved: afterward, no two grains that aren't spilled differ by more than a millionth of the gauge. Each spilled grain keeps its wetness and the total stays the same, so the rest are at their own average. No grain's place, speed, hardness, load or color changes, and nor does a marble, the hand, the jug or the sponge.
+- Proved: the page is told that there's nothing to even out exactly when the paste is that even. If nothing is spilled, the gauge then has no line to show.
+- Only tested: that the button passes on a press and is grayed out when it should be, that the page keeps a held tool down, that a press ticks nothing, the line's words, that it shifts nothing, and that the evened paste looks and jams alike. At every wetness, the odd millionth changes a grain's jamming threshold by a fortieth at most. For about one average in 30,000, it makes some grains one faint shade darker under See the grains.
+- Tabbing from the tray to the button lets go of a tool that Space was holding, as tabbing away always does.
 
 **A marble bounces once, and then drowns.**
 - Proved: the rule that throws a marble back up does so at most once, only when there's solid paste beside it, never at a crawl, and never while it's drowned. The tray never holds more than twelve.
@@ -72,7 +78,7 @@ Neighboring grains share a bond that remembers its load. In liquid the load leak
 
 | In site/src | What it has |
 |-|-|
-| physics/ | The grains and their forces. The rules are in paste.stet, hardness.stet and spreading.stet. |
+| physics/ | The grains and their forces. The rules are in paste.stet, hardness.stet, spreading.stet and evening.stet. |
 | play/ | The hand, the jug and sponge, the marbles, the commands and the counts. |
 | picture/ | Turning grains into an outline, pixels and cracks. |
 | engine.stet | Those three folders, as Wasm. None of them has vars or views. |
