@@ -70,7 +70,7 @@ Choose a tool, and use it with a mouse or a finger. Or Tab to the tray, where Sp
 The rest is only tested: cracking and healing, the ladle, the ball, the coloring, the things to try, the pointer, the keys and what's drawn. Drawing is checked by the colors at chosen places, so the shapes of the gloves, the jug and the sponge, the dotted line to the pointer, a wet grain's glint, the bubbles and the kitchen aren't checked. It isn't proved that the simulation is stable, or that it never panics: indexes and conversions that the compiler can't prove are checked at run time.
 
     stet prove --thorough && stet test --thorough    # the proofs and tests, with over 50 different frenzies
-    slow/frenzies.sh                                 # 600 more, for after a change to the physics
+    slow/frenzies.sh                                 # 800 more, for after a change to the physics
 
 ## How it works
 
