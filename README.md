@@ -35,39 +35,52 @@ Choose a tool, and use it with a mouse or a finger. Or Tab to the tray, where Sp
 
 ## The rules that it keeps
 
+The simulation moves in *ticks*, 120 to a simulated second. Grains that touch share a *bond*, and the push or pull on it is its *load*. A grain's *stress* is how much those loads shear it, and its *threshold* is the most stress that it can bear and still flow.
+
+The proofs are about the simulation, and three gaps apply to all of them:
+- The page around it is only tested: that presses, releases and time reach the simulation, and that the picture, the figures and the buttons show its answers.
+- Which grains count as spilled, and which are bonded, is only tested.
+- It isn't proved that the simulation is stable, or that it never panics.
+
 **The number of grains never changes.**
-- Proved: no tool, button or passing of time adds or removes a grain. In every frame, each grain is counted once: as spilled if the dish isn't under it, however hard it is, and otherwise as solid or liquid by its hardness. The close-up is given that many grains to draw. A wipe leaves no grain to the left or right of the dish. Start over leaves no hand or marble, and every grain still, liquid and unloaded.
-- Only tested: telling whether the dish is under a grain, that none goes through the glass, that all come back into the picture after rough play, how high a wipe or Start over puts the grains, that they then stay in the dish, and that the page's figures and bar show the counts.
-- A wipe isn't promised to be the last. It doesn't catch a drop that's still flying over the dish, and a spill of half the small dish can splash a few grains out again as it lands.
+- Proved: no tool, button or passing of time adds or removes a grain. Every frame counts each grain once, as spilled, solid or liquid, and gives See the grains that many to draw.
+- Proved: gathering up a spill leaves no grain to the left or right of the dish. Start over leaves no hand or marble, and every grain still, liquid and unloaded.
+- Only tested: that no grain goes through the glass, that all come back into the picture after rough play, that Wipe up does gather the spill, and that the grains land and stay in the dish after it or Start over.
+- A wipe may need repeating. It misses a drop that's still flying over the dish, and a very big spill can splash a few grains out again as it lands.
 
 **A patch hardens only from the stress that it's under.**
-- Proved: in each tick, a grain's new hardness depends only on its old hardness, its stress and its wetness. It rises only if that stress is over the grain's jamming threshold. Twice the threshold always hardens it until it's fully hard, or in drier paste, twice the starting mix's does. Pressing or lifting a tool, or wiping up, changes no hardness and no load.
-- Proved: from the same hardness and under the same stress, a wetter grain never ends up harder than a drier one, and its threshold is never lower. A grain at the wettest limit never hardens at all.
-- Proved: a grain's stress is always worked out from the present loads on it and on the grains that it's bonded to, and from nothing else. If they bear no load, it has no stress and softens, whatever its speed, its hardness or its past. That means exactly no load, as on a lone drop: in the pool there's always a little.
-- Only tested: that this formula is the shear, against a plain model; which grains are bonded; and how pushing turns into load. So it's tests that show that a slow finger jams nothing and a quick one does, and that the driest paste jams sooner. In the small dish, 20 grains a second is right at the starting mix's limit, and sometimes jams a few dozen.
+- Proved: a grain gets harder only while its stress is over its threshold. Its new hardness depends on nothing but its old hardness, its stress and its wetness. Pressing or lifting a tool, or wiping up, changes no hardness and no load by itself.
+- Proved: a stress of twice its threshold hardens a grain until it's fully hard. For paste that's drier than the starting mix, read twice the starting mix's threshold.
+- Proved: more water never lowers a grain's threshold, and never leaves it harder under the same stress. At the wettest limit it never hardens at all.
+- Proved: a grain's stress comes only from the present loads on it and on the grains that it's bonded to. With no load at all, as on a lone drop, it has no stress and softens, however fast it's moving.
+- Only tested: how pushing turns into load, and that the formula for stress really measures shear. So it's tests that show that a slow finger jams nothing, that a quick one does, and that the driest paste jams sooner.
+- In the small dish, a stroke at 20 grains a second is right at the starting mix's limit, and sometimes jams a few dozen.
 
 **It always softens once the stress is gone.**
-- Proved: at any wetness, a hard grain softens in every tick that its stress isn't over its threshold, and 100 such ticks in a row (five sixths of a simulated second) leave it wholly liquid.
-- Only tested: that the page keeps the ticks coming, and that the loads, and so the stress, die away when the paste is left alone. That's tried on spinning crumbs, and after five-second frenzies in both dishes, which have to melt within eight seconds, even in the driest paste. There, marbles or a ladle that press on the bottom may keep a film under them hard while they do. The proofs cover just two pieces of it, for loads up to a billion: the share of its load that a bond keeps in each step is under one, and it keeps no more than that while its grains are measured as neither parting nor closing. Measuring them, and joining those pieces, is only tested.
+- Proved: at any wetness, a hard grain softens in every tick that its stress isn't over its threshold. After 100 such ticks in a row, which is under a simulated second, it's wholly liquid.
+- Only tested: that the stress does go when the paste is left alone. That's tried on spinning crumbs, and after five-second frenzies with the tools, which have to melt within eight seconds in both dishes, even in the driest paste. The proofs about a bond's load leaking away cover only pieces of this.
+- In the driest paste, marbles or a ladle may keep a film under them hard while they press on it.
 
 **Only Water, Sponge and Start over change the total of water.**
-- Proved: the total stays exactly the same through every other command, and through any time in which neither tool is held. Water never lowers it, Sponge never raises it, and each stops when it's let go. A wipe changes no grain's wetness, and Start over puts every grain back to the starting mix. The limits are part of a wetness's type, so no grain can pass one.
-- Proved: as it spreads, water passes between two grains only from the wetter to the drier, and never so far that they change places. A grain with no bond keeps its own. Adding or taking water moves no grain, and changes none on the other side of the glass.
-- Proved: the gauge is given the mean of all the grains, rounded down, and the driest and the wettest of them.
-- Only tested: that the tools and the spreading do anything at all, how far they reach and how quickly, which side of the glass a grain is on, that the page passes on a letting go, and the gauge's words and marks.
+- Proved: nothing else changes the total at all. Water never lowers it, Sponge never raises it, and each stops when it's let go. No grain passes the driest or the wettest limit. A wipe changes no grain's wetness, and Start over puts every grain back to the starting mix.
+- Proved: spreading never makes a grain wetter than the wettest one was, or drier than the driest, and a grain with no bond keeps its own water. The amount that's to pass between two grains runs from the wetter to the drier, and is never more than evens them out.
+- Proved: adding or taking water moves no grain, and doesn't reach through the dish's side walls. That doesn't cover its bottom: from under the dish, Water and Sponge do reach the pool.
+- Proved: the gauge is given the mean of all the grains, and the driest and the wettest of them.
+- Only tested: that the tools and the spreading do anything at all, how far and how quickly they work, which side of a wall a grain is on, and the gauge's words.
 
 **After Even it out, all the paste in the dish is equally wet, and nothing else has changed.**
-- Proved: afterward, no two grains that aren't spilled differ by more than a millionth of the gauge. Each spilled grain keeps its wetness and the total stays the same, so the rest are at their own average. No grain's place, speed, hardness, load or color changes, and nor does a marble, the hand, the jug or the sponge.
-- Proved: the page is told that there's nothing to even out exactly when the paste is that even. If nothing is spilled, the gauge then has no line to show.
-- Only tested: that the button passes on a press and is grayed out when it should be, that the page keeps a held tool down, that a press ticks nothing, the line's words, that it shifts nothing, and that the evened paste looks and jams alike. At every wetness, the odd millionth changes a grain's jamming threshold by a fortieth at most. For about one average in 30,000, it makes some grains one faint shade darker under See the grains.
+- Proved: every grain that isn't spilled ends up at the average of those grains, to within a millionth of the gauge. Spilled grains keep their wetness, and the total stays the same.
+- Proved: no grain's place, speed, hardness, load or color changes, and nor does a marble, the hand, the jug or the sponge.
+- Proved: the page is told to gray out the button exactly when the paste is that even. If nothing is spilled, the gauge then has no line to show.
+- Only tested: that one press leaves a held tool down and ticks nothing to try, the line's words, that the line shifts nothing, and that evened paste looks and jams alike. The odd millionth changes a threshold by a fortieth at most, and very rarely makes some grains a faint shade darker under See the grains.
 - Tabbing from the tray to the button lets go of a tool that Space was holding, as tabbing away always does.
 
 **A marble bounces once, and then drowns.**
-- Proved: the rule that throws a marble back up does so at most once, only when there's solid paste beside it, never at a crawl, and never while it's drowned. The tray never holds more than twelve.
-- Only tested, in both dishes: telling that a marble is drowned, that a marble which falls freely into a full, calm pool of the starting mix or the driest does bounce, and that all twelve drown, even when they're dropped on one spot.
-- Only solid paste throws a marble. So the bounce isn't promised in wetter paste, or to a marble whose fall is broken by another marble or by the hand. It may land too gently to jam the paste, and then it just sinks. Marbles can also cut each other's bounces short, or knock each other up again, which isn't counted as a bounce.
+- Proved: the paste throws a marble back up at most once, only when there's solid paste beside it, and never while it's drowned. A throw sends it upward at 15 grains a second or more. The tray never holds more than twelve.
+- Only tested, in both dishes: that a marble does bounce when it falls freely into a full, calm pool of the starting mix or the driest, telling that it has drowned, and that all twelve drown, even when they're dropped on one spot.
+- A marble may just sink in wetter paste, or if another marble or the hand breaks its fall. Marbles can also cut each other's bounces short, or knock each other up again, which isn't counted as a bounce.
 
-The rest is only tested: cracking and healing, the ladle, the ball, the coloring, the things to try, the pointer, the keys and what's drawn. Drawing is checked by the colors at chosen places, so the shapes of the gloves, the jug and the sponge, the dotted line to the pointer, a wet grain's glint, the bubbles and the kitchen aren't checked. It isn't proved that the simulation is stable, or that it never panics: indexes and conversions that the compiler can't prove are checked at run time.
+The rest is only tested: cracking and healing, the ladle, the ball, the coloring and the things to try. Drawing is checked by the colors at chosen places, so the shapes of the gloves, the jug and the sponge, the dotted line to the pointer, a wet grain's glint, the bubbles and the kitchen aren't checked. REVIEWS.md lists the bugs that a review has found.
 
     stet prove --thorough && stet test --thorough    # the proofs and tests, with over 50 different frenzies
     slow/frenzies.sh                                 # 800 more, for after a change to the physics
