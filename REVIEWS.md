@@ -34,3 +34,25 @@ Places are (x, y) in grains, from the picture's top left. The large dish's pictu
 - **Should Wipe up keep a held tool down too?** One click on it lifts a finger that Space is holding.
 - **Should Color reach a spill?** A click on spilled paste at (5, 72) left the paste under the dropper as it was. It stained the pool inside the dish instead, and through the glass, the edge of the spill.
 - **Should Water reach up through the dish's bottom?** Held on the table's edge at (70, 81), it made the pool above it Runny in 1.5 seconds. A test asks for that, of Sponge too, but README.md says that they "don't reach through the glass".
+
+## 2027-01-09, a second review, of 98e6db4
+
+It found no new bug. The code hasn't changed since the review above, so those three bugs are still open, and weren't tried again. Places are given as above.
+
+### What was tried
+
+- The released page in Chromium: a pen, a gentle touch, a second finger on the other buttons, and two mouse buttons at once; Back and Reload; a phone that's turned; high contrast and a large font; and 128 window sizes for each dish, with each tool chosen. Nothing scrolled sideways from 320 pixels up.
+- With the page's frames stepped by hand: strokes at 30, 60, 144 and 240 frames a second, which slid and jammed as they should; two and a half minutes of play with 120 Start overs, in which the Wasm's memory didn't grow; and a look at each tool's drawing, and at coloring in wet, dry and solid paste.
+- In the simulation, mostly in the starting mix and the driest: five minutes at rest, and then strokes and a marble; spills of up to 990 grains, each cleared by one wipe; every tool in a dish that had lost over a quarter of its paste; hands held down on twelve sunken marbles; a marble just after a punch or Start over; circles of 16 sizes and speeds; a ladle lifted at six speeds, and held at six heights; and 84 punches in seven mixes up to Thin, all of which cracked it.
+- Nothing panicked, whatever was left alone melted, and no proved rule was seen to fail. No other browser, real phone or screen reader was tried, and nor was a right-click menu that opens while a tool is held.
+
+### For the owner to decide
+
+Each of these was seen in the released page.
+
+- **Should Even it out gray out beside a wet spill that's heaped up to the rim?** With Roll, fling nine handfuls over the left wall, letting go at (28, 12) at 90 grains a second. That spills about 500 grains. Hold Water at (5, 20) for two seconds, and press the button. After five of six presses, five seconds apart, it was lit again within three frames, so the press seems to do nothing. Wet paste does creep in over the rim, but the ticket has it grayed out "just after a press". Wiping up first cures it.
+- **Should the gauge show in high contrast?** With forced colors on, as in Windows' contrast themes, its track, its mark and its white bar all vanish, leaving a blank over "Drier" and "Wetter". So does the bar of grains. The words and figures still show.
+- **Should See the grains work while Space holds a tool?** Hold Space in the tray, with the key repeating, and click the switch. It turns on, and then turns off again when Space is let go.
+- **Should a second finger work the other buttons?** While one finger holds Water, a tap on Punch, See the grains or Start over does nothing. Even it out is made to take such a tap.
+- **May the gentlest finger jam a little of the driest paste?** Sponge the large dish to its limit, hold Space at (41, 44), and hold the Down arrow without Shift. Up to 21 grains were solid at once, though the finger did sink. The ticket's sideways stroke at that speed jams none.
+- **Should Water stop when the left button comes up, if the right one is down?** It went on pouring until both were up.
