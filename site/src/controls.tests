@@ -147,6 +147,23 @@ test "each thing to try can be done with the keyboard alone" {
   expect becomes_true(6s, () => tab.texts(css(".done")).has(feat.invitation))
 }
 
+test "the plain arrow keys carry a full ladle, which pours only once they're let go" {
+  set_time_limit(120s)
+  tab = open_tray()
+  pick_up(tab, "Scoop")
+  point(tab, 30, 60)
+  tab.key_down("space")
+  wait(1s)
+  hold(tab, ["up"], 2917ms)
+  hold(tab, ["right"], 2083ms)
+  expect tab.is_visible("0 of 9")
+  expect [50.0, 55.0, 60.0].all(x => sight(tab, x, 28) == :liquid)
+
+  wait(4s)
+  expect tab.texts(css(".done")) == ["Pour it from a ladle"]
+  expect [50.0, 55.0, 60.0].all(x => sight(tab, x, 28) != :liquid)
+}
+
 test "starting over is no rescue, and nor is a dab of the sponge afterward" {
   set_time_limit(120s)
   tab = open_tray()

@@ -1,4 +1,6 @@
+import math { pi }
 import ../physics/wetness { driest, starting_mix, wettest }
+import ./feats
 import ./helpers { Player }
 
 test "a slow finger sinks to the bottom, and nothing turns solid" {
@@ -107,6 +109,31 @@ test "a ladle carries paste without leaking while it moves, and pours once it's 
   expect player.tray.paste.grains.count(grain => grain.position.is_within(9.0, bowl)) > 110
   player.wait(6.0)
   expect player.grains_above(35.0) < 30
+}
+
+fn Player.grains_in_ladle(self) -> Int {
+  @tray.paste.grains.count(grain => grain.position.is_within(9.0, @hand_position()))
+}
+
+test "a ladle that's carried gently stays level and full, and pours once it's still or trembling" {
+  set_time_limit(120s)
+  var player = Player(each(Dish.small, Dish.large))
+  player.tray.obey(:press(:ladle, Vector(30.0, 60.0)))
+  player.wait(1.0)
+  speed = each(5.0, 8.0, 12.0)
+  for gone in 1..=60 {
+    player.drag(F64(30 + max(0, gone - 35)), F64(60 - min(gone, 35)), 1.0 / speed)
+    expect player.tray.hand?.tilt == 0.0 and feats.happening(player.tray).is_empty()
+  }
+
+  expect player.grains_in_ladle() > 100
+
+  tremble = each(0.0, 0.5)
+  for tick in 1..=480 {
+    player.drag(55.0 + tremble * (6.0 * pi * F64(tick) * tick_seconds).sin(), 25.0, tick_seconds)
+  }
+
+  expect player.grains_in_ladle() == 0 and feats.happening(player.tray) == [:pour]
 }
 
 test "a hand that's let go stays where it was, and is gone a moment later" {
