@@ -13,7 +13,7 @@ Choose a tool, and use it with a mouse or a finger. Or Tab to the tray, where Sp
 |-|-|
 | Finger | Press and drag. Slowly, it sinks. Quickly, it jams a pale patch ahead of it. |
 | Punch | Click, and the paste cracks. Keep holding low in the dish, and the fist sinks. |
-| Scoop | Press in the paste and lift. Hold still in the air to pour. |
+| Scoop | Press in the paste and lift. Hold still in the air to pour, though your hand may tremble by half a grain each way. It stays level while the pointer travels at 5 grains a second or more. |
 | Roll | Hold to grab a handful, and make circles to keep it firm. Stop, and it droops. A dot shows the pointer when it's away from the palm. |
 | Marble | Click to drop one. The tray holds twelve, and then the oldest is taken out. |
 | Color | Click to add food coloring. |

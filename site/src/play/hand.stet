@@ -4,6 +4,7 @@ import ../physics/dish { Dish }
 import ../physics/grain { tick_seconds, ticks_per_second }
 import ../physics/paste { full_pool_y }
 import ../physics/vector { Vector }
+import ./trail { Trail }
 
 // `strength` is the greatest impulse that the arm gives in one tick.
 pub table Pose | radius: F64 | mass: F64 | strength: F64 {
@@ -29,7 +30,8 @@ const punch_height = 22.0
 const punch_speed = 210.0
 const punch_ticks = 20
 
-// A ladle that's held still above the paste for this long starts to tip, at this rate in radians.
+// A ladle that has held paste above the pool for this long tips while the pointer is still, at this
+// rate in radians.
 const ticks_before_pouring = 50
 const tilt_per_tick = 0.008
 const most_tilt = 2.2
@@ -53,6 +55,7 @@ pub type Hand {
   pub readonly tilt: F64 = 0.0,
 
   lowest_y: F64 = F64.infinity(),
+  trail: Trail = Trail(),
   age: Int = 0,
   ticks_poised: Int = 0,
   ticks_clear: Int = ticks_to_come_free,
@@ -99,13 +102,11 @@ pub fn Hand.steer(edit self, pointer: Vector, surface_y: F64, dish: Dish) {
   aim = if @is_held { pointer } else { @aim }
   @pace += ((aim - @aim).length() / tick_seconds - @pace) * 0.1
   @aim = aim
+  @trail.add(aim)
   @age += 1
   is_raised = @is_raised(surface_y)
   @ticks_clear = if @body.contacts > 0 and not is_raised { 0 } else { @ticks_clear + 1 }
-  if @pose == :ladle {
-    @tip(is_raised and @body.contacts > 0 and @pace < gentle_speed)
-  }
-
+  if @pose == :ladle { @tip(is_raised and @body.contacts > 0) }
   if @pose == :palm { @knead() }
   if @pose == :fist and @age <= punch_ticks {
     return @push_toward(Vector(0.0, punch_speed), top_speed)
@@ -123,7 +124,8 @@ fn Hand.is_raised(self, surface_y: F64) -> Bool {
 
 fn Hand.tip(edit self, is_poised: Bool) {
   @ticks_poised = if is_poised { @ticks_poised + 1 } else { 0 }
-  turn = if @ticks_poised > ticks_before_pouring { tilt_per_tick } else { -2.0 * tilt_per_tick }
+  is_pouring = @ticks_poised > ticks_before_pouring and @trail.is_still()
+  turn = if is_pouring { tilt_per_tick } else { -2.0 * tilt_per_tick }
   @tilt = (@tilt + turn).clamp(0.0, most_tilt)
   @body.shape = :bowl(Vector(0.0, -1.0).turned_by(-@tilt))
 }

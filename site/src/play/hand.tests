@@ -131,9 +131,10 @@ test "a ladle that's carried gently stays level and full, and pours once it's st
   tremble = each(0.0, 0.5)
   for tick in 1..=480 {
     player.drag(55.0 + tremble * (6.0 * pi * F64(tick) * tick_seconds).sin(), 25.0, tick_seconds)
+    if tick == 240 { expect feats.happening(player.tray) == [:pour] }
   }
 
-  expect player.grains_in_ladle() == 0 and feats.happening(player.tray) == [:pour]
+  expect player.grains_in_ladle() == 0
 }
 
 // A ladle high over the pool, with paste in it for as long as the test likes.
