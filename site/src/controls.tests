@@ -1,5 +1,5 @@
 import test_tabs { BrowserTab, becomes_true, css, open_blank_tab, wait }
-import ./helpers { canvas, open_tray, pixels_per_unit, point, press, reading, sight }
+import ./helpers { canvas, figure, open_tray, pixels_per_unit, point, press, reading, sight }
 import ./play/feats { Feat }
 
 with test_tabs
@@ -53,6 +53,29 @@ test "only the mouse's main button presses" {
   tab.click(canvas())
   wait(300ms)
   expect tab.texts(css(".solid dd")) != ["0"]
+}
+
+test "on a slow device too, a mouse stroke at 12 a second by the clock sinks, and one at 40 jams" {
+  set_time_limit(120s)
+  (frame_rate, speed) = (each(10, 15, 30, 60), each(12, 40))
+  tab = open_tray()
+  press(tab, 53.5, 62.8)
+  wait(3s)
+  tab.set_frame_rate(frame_rate)
+
+  // The finger gets three times as long as the stroke takes, and a few frames more.
+  var most_solid = 0
+  for frame in 1..=120 * frame_rate / speed + 10 {
+    point(tab, 53.5 + min(40.0, F64(speed * frame) / F64(frame_rate)), 62.8)
+    wait(1s / frame_rate)
+    most_solid = max(most_solid, figure(tab, "solid"))
+  }
+
+  if speed == 12 {
+    expect most_solid == 0 and sight(tab, 93.5, 58) == :sunken_glove
+  } else {
+    expect most_solid > 100
+  }
 }
 
 test "the keyboard alone can reach the tray and throw a punch" {

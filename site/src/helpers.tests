@@ -31,6 +31,10 @@ pub fn color(tab: BrowserTab, x: F64, y: F64) -> TestColor {
 
 pub fn reading(tab: BrowserTab) -> Text { tab.texts(css(".mix [role=status]"))[0] }
 
+pub fn figure(tab: BrowserTab, name: Str) -> Int {
+  tab.texts(css(".{name} dd"))[0].replace(",", "").to_int() else panic("it isn't a number")
+}
+
 pub type Sight =
   | liquid
   | solid

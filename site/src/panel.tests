@@ -1,11 +1,7 @@
 import test_tabs { BrowserTab, css, open_blank_tab, wait }
-import ./helpers { open_tray, point, press, reading, sights_across, tone }
+import ./helpers { figure, open_tray, point, press, reading, sights_across, tone }
 
 with test_tabs
-
-fn figure(tab: BrowserTab, name: Str) -> Int {
-  tab.texts(css(".{name} dd"))[0].replace(",", "").to_int() else panic("it isn't a number")
-}
 
 // Whether each part of the bar has its figure's share of the width, to within a pixel.
 fn is_bar_to_scale(tab: BrowserTab, total: Int) -> Bool {
