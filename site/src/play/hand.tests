@@ -111,10 +111,6 @@ test "a ladle carries paste without leaking while it moves, and pours once it's 
   expect player.grains_above(35.0) < 30
 }
 
-fn Player.grains_in_ladle(self) -> Int {
-  @tray.paste.grains.count(grain => grain.position.is_within(9.0, @hand_position()))
-}
-
 test "a ladle that's carried gently stays level and full, and pours once it's still or trembling" {
   set_time_limit(120s)
   var player = Player(each(Dish.small, Dish.large))

@@ -84,3 +84,7 @@ pub fn Player.solid_places(self) -> List<Vector> {
 pub fn Player.grains_above(self, y: F64) -> Int {
   @tray.paste.grains.count(grain => grain.position.y < y)
 }
+
+pub fn Player.grains_in_ladle(self) -> Int {
+  @tray.paste.grains.count(grain => grain.position.is_within(9.0, @hand_position()))
+}
