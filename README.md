@@ -22,6 +22,8 @@ Choose a tool, and use it with a mouse or a finger. Or Tab to the tray, where Sp
 
 **See the grains** shows the particles, in their colors unless they're solid, and the chains of force between them. **Wipe up** puts spilled paste back. **Start over** pours a fresh tray of the starting mix, with no marbles or coloring, and leaves the things to try ticked. Nothing is saved between visits.
 
+Under 30 frames a second the paste goes into slow motion, but a stroke is still gentle or quick by the clock. The hand trails a gentle stroke, and a dot shows the pointer until it catches up. Letting go lifts it wherever it has got to. This holds down to 10 frames a second, and isn't promised below that.
+
 ### Wetter and drier
 
 - Each grain has its own wetness, between a driest and a wettest limit, and takes it wherever it goes. The wetter it is, the more stress it takes to jam. In the driest paste a gentle finger still sinks. In the wettest no finger jams it, no punch cracks it, and a marble may sink with no bounce.

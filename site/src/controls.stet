@@ -56,11 +56,14 @@ pub fn pointer_up(event: PointerEvent) {
   if @holder == Holder.pointer(event.id) { let_go() }
 }
 
+// Whether it's a mouse, a pen or a finger that holds the hand down.
+pub fn is_dragging() -> Bool { @holder is some(:pointer(_)) }
+
 // Whether a finger has lifted from a button while another holds the hand down. A browser makes no
 // click of that.
 pub fn is_second_tap(event: PointerEvent) -> Bool {
   is_on_button = 0.0 <= event.x <= event.width and 0.0 <= event.y <= event.height
-  event.touch and is_on_button and @holder is some(:pointer(_))
+  event.touch and is_on_button and is_dragging()
 }
 
 fn place_of(event: PointerEvent) -> Vector {
@@ -93,7 +96,7 @@ pub fn forget_keys() {
 
 // Moves the pointer as far as the arrow keys take it in these ticks.
 pub fn follow_arrows(ticks: Int) {
-  if @arrows_held.is_empty() or @holder is some(:pointer(_)) { return }
+  if @arrows_held.is_empty() or is_dragging() { return }
   heading = Vector(@arrows_held.sum(arrow => arrow.x), @arrows_held.sum(arrow => arrow.y))
   speed = if @is_shift_held { quick_key_speed } else { gentle_key_speed }
   Vector { x, y } = @pointer + heading.limited_to(1.0) * (speed * F64(ticks) * tick_seconds)

@@ -1,5 +1,5 @@
 import test_tabs { BrowserTab, becomes_true, css, open_blank_tab, wait }
-import ./helpers { canvas, figure, open_tray, pixels_per_unit, point, press, reading, sight }
+import ./helpers { canvas, color, figure, open_tray, pixels_per_unit, point, press, reading, sight }
 import ./play/feats { Feat }
 
 with test_tabs
@@ -63,9 +63,9 @@ test "on a slow device too, a mouse stroke at 12 a second by the clock sinks, an
   wait(3s)
   tab.set_frame_rate(frame_rate)
 
-  // The finger gets three times as long as the stroke takes, and a few frames more.
+  // Under 30 frames a second, the finger needs as many frames to get there as it does at 30.
   var most_solid = 0
-  for frame in 1..=120 * frame_rate / speed + 10 {
+  for frame in 1..=40 * max(30, frame_rate) / speed + 15 {
     point(tab, 53.5 + min(40.0, F64(speed * frame) / F64(frame_rate)), 62.8)
     wait(1s / frame_rate)
     most_solid = max(most_solid, figure(tab, "solid"))
@@ -76,6 +76,33 @@ test "on a slow device too, a mouse stroke at 12 a second by the clock sinks, an
   } else {
     expect most_solid > 100
   }
+}
+
+test "on a slow device, a dot marks the pointer while the hand trails it" {
+  set_time_limit(120s)
+  tab = open_tray()
+  tab.set_frame_rate(10)
+  press(tab, 40, 30)
+  for x in 41..=60 {
+    point(tab, F64(x), 30)
+    wait(100ms)
+  }
+
+  expect color(tab, 60, 30).b == 255
+  wait(4s)
+  expect sight(tab, 60, 30) == :glove
+}
+
+test "on a slow device, the arrow keys go in slow motion, and the hand keeps up with them" {
+  set_time_limit(120s)
+  tab = open_tray()
+  tab.set_frame_rate(10)
+  tab.focus(canvas())
+  point(tab, 40, 30)
+  tab.key_down("space")
+  hold(tab, ["shift", "right"], 1s)
+  wait(500ms)
+  expect sight(tab, 70, 30) == :glove
 }
 
 test "the keyboard alone can reach the tray and throw a punch" {

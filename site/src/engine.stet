@@ -53,7 +53,13 @@ export fn start(dish: Dish) -> Engine {
   Engine { tray: Tray(dish) }
 }
 
-export fn advance(edit engine: Engine, commands: [Command], ticks: Int, pointer: Vector) {
+export fn advance(
+  edit engine: Engine,
+  commands: [Command],
+  ticks: Int,
+  pointer: Vector,
+  slowdown: F64,
+) {
   claim engine.tray.paste.grains.size == old engine.tray.paste.grains.size
 
   // Unless the player starts over, only Water or Sponge, still held, can change the total of water.
@@ -62,7 +68,7 @@ export fn advance(edit engine: Engine, commands: [Command], ticks: Int, pointer:
   }
 
   for command in commands { engine.tray.obey(command) }
-  engine.tray.advance(ticks, pointer)
+  engine.tray.advance(ticks, pointer, slowdown: slowdown)
 }
 
 export fn frame(engine: Engine, shows_grains: Bool) -> Frame {

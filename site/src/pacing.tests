@@ -25,7 +25,8 @@ fn Session.frame(edit self, place: Vector, speed: F64) {
   milliseconds = F64(@frame_times[@frames % @frame_times.size])
   @frames += 1
   @pointer += (place - @pointer).limited_to(speed * milliseconds / 1000.0)
-  @player.tray.advance(@pacer.ticks_for(milliseconds), @pointer)
+  ticks = @pacer.ticks_for(milliseconds)
+  @player.tray.advance(ticks, @pointer, slowdown: @pacer.slowdown)
   @most_solid = max(@most_solid, @player.tray.paste.solid_count())
   @most_tilt = max(@most_tilt, @player.tray.hand?.tilt else 0.0)
 }
@@ -80,7 +81,7 @@ test "on any device, a quick finger jams before it lifts, even just after a gent
   expect session.most_solid > 100
 }
 
-test "on any device, a ladle that's carried gently arrives level and full" (seed: Seed) {
+test "on any device, a ladle that's carried gently arrives full, and only then tips" (seed: Seed) {
   set_time_limit(120s)
   var session = Session.pressing(:ladle, Vector(30.0, 60.0), drawn_frame_times(seed))
   var rng = random.new(seed)
@@ -88,4 +89,7 @@ test "on any device, a ladle that's carried gently arrives level and full" (seed
   for place in [Vector(30.0, 25.0), Vector(55.0, 25.0)] { session.move_to(place, speed) }
   expect session.catches_up() and session.most_tilt == 0.0
   expect session.player.grains_in_ladle() > 100
+
+  for _ in 0..30 { session.frame(session.pointer, 0.0) }
+  expect session.most_tilt > 0.0
 }

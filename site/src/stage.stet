@@ -25,7 +25,10 @@ fn animate(canvas: HTMLCanvasElement) {
     ticks = pacer.ticks_for(now - last_frame)
     last_frame = now
     controls.follow_arrows(ticks)
-    engine.advance(edit running, controls.take_commands(), ticks, controls.pointer)
+
+    // The arrow keys move the pointer by ticks, so they're in slow motion already.
+    slowdown = if controls.is_dragging() { pacer.slowdown } else { 1.0 }
+    engine.advance(edit running, controls.take_commands(), ticks, controls.pointer, slowdown)
     frame = engine.frame(running, controls.shows_grains)
     easel.draw(frame, controls.tool, controls.pointer)
     @census = frame.census

@@ -19,6 +19,11 @@ const gentle_speed = 14.0
 const full_effort_speed = 55.0
 const top_speed = 240.0
 
+// The starting mix is sure to jam at the first of these speeds, and the driest slides at the
+// second.
+pub const quick_speed = 35.0
+const catching_up_speed = 12.0
+
 // A hand stops this far from the glass, or it would go on pinching a film of paste there.
 const glass_clearance = 2.0
 
@@ -48,11 +53,14 @@ pub type Hand {
   pub readonly pose: Pose,
   pub body: Body,
 
-  // Where the pointer is, and how fast it has lately been moving.
+  // Where the pointer is, and how fast it has lately been moving by the clock.
   pub readonly aim: Vector,
   pub readonly pace: F64 = 0.0,
 
   pub readonly tilt: F64 = 0.0,
+
+  // Where the hand is heading. That's the aim, except that in slow motion it may trail behind.
+  goal: Vector,
 
   lowest_y: F64 = F64.infinity(),
   trail: Trail = Trail(),
@@ -64,13 +72,14 @@ pub type Hand {
 
 pub fn Hand.new(pose: Pose, aim: Vector, dish: Dish) -> Hand {
   position = dish.nearest_place_inside(aim, pose.radius + glass_clearance)
-  Hand { pose, aim, body: Body { position, radius: pose.radius, mass: pose.mass } }
+  Hand { pose, aim, goal: aim, body: Body { position, radius: pose.radius, mass: pose.mass } }
 }
 
 // A fist that's already on its way down to paste whose top is at `surface_y`.
 pub fn Hand.punching(aim: Vector, surface_y: F64, dish: Dish) -> Hand {
   var hand = Hand(:fist, Vector(aim.x, surface_y - punch_height), dish)
   hand.aim = aim
+  hand.goal = aim
   hand.body.velocity = Vector(0.0, punch_speed)
   hand
 }
@@ -80,6 +89,7 @@ pub fn Hand.punching(aim: Vector, surface_y: F64, dish: Dish) -> Hand {
 pub fn Hand.grabbing(aim: Vector, surface_y: F64, dish: Dish) -> Hand {
   var hand = Hand(:palm, Vector(aim.x, surface_y + Pose.palm.radius - 1.0), dish)
   hand.aim = aim
+  hand.goal = aim
   hand.body.shape = :ring
 
   // The surface may be the bottom of a hole, which will soon fill in.
@@ -91,30 +101,48 @@ pub fn Hand.release(edit self) { @is_held = false }
 pub fn Hand.is_settled(self) -> Bool { @age >= ticks_per_second }
 pub fn Hand.is_gone(self) -> Bool { not @is_held and @age >= least_ticks }
 
-// Whether something keeps it from the pointer: paste, or for a palm, having to stay above the pool.
+fn Hand.is_trailing(self) -> Bool { not @goal.is_within(2.0, @aim) }
+
+// Whether something keeps it from the pointer: paste, slow motion, or for a palm, having to stay
+// above the pool.
 pub fn Hand.is_held_back(self) -> Bool {
   is_in_paste = @age >= least_ticks and @ticks_clear < ticks_to_come_free
-  (is_in_paste or @pose == :palm) and not @aim.is_within(@pose.radius + 3.0, @body.position)
+  (is_in_paste or @is_trailing() or @pose == :palm)
+    and not @aim.is_within(@pose.radius + 3.0, @body.position)
 }
 
 // Takes one tick's push toward the pointer. `surface_y` is the top of the pool where the hand is.
-pub fn Hand.steer(edit self, pointer: Vector, surface_y: F64, dish: Dish) {
-  aim = if @is_held { pointer } else { @aim }
-  @pace += ((aim - @aim).length() / tick_seconds - @pace) * 0.1
-  @aim = aim
-  @trail.add(aim)
+pub fn Hand.steer(edit self, pointer: Vector, surface_y: F64, dish: Dish, slowdown: F64 = 1.0) {
+  @follow(if @is_held { pointer } else { @aim }, slowdown)
   @age += 1
   is_raised = @is_raised(surface_y)
   @ticks_clear = if @body.contacts > 0 and not is_raised { 0 } else { @ticks_clear + 1 }
-  if @pose == :ladle { @tip(is_raised and @body.contacts > 0) }
+  if @pose == :ladle { @tip(is_raised and @body.contacts > 0 and not @is_trailing()) }
   if @pose == :palm { @knead() }
   if @pose == :fist and @age <= punch_ticks {
     return @push_toward(Vector(0.0, punch_speed), top_speed)
   }
 
-  target =
-    dish.nearest_place_inside(Vector(aim.x, min(aim.y, @lowest_y)), @pose.radius + glass_clearance)
+  target = dish.nearest_place_inside(
+    Vector(@goal.x, min(@goal.y, @lowest_y)),
+    @pose.radius + glass_clearance,
+  )
   @push_toward((target - @body.position) * 18.0, @urgency())
+}
+
+// In slow motion, the pointer goes further in a tick than its speed would take it. Keeping up with
+// that would make a gentle stroke quick, so the goal keeps up only with one that's quick already.
+fn Hand.follow(edit self, aim: Vector, slowdown: F64) {
+  stride = (aim - @aim).length() / slowdown
+  speed = stride / tick_seconds
+  @pace += (speed - @pace) * 0.1
+  @aim = aim
+  @trail.add(aim)
+
+  reach = max(stride, catching_up_speed * tick_seconds)
+  is_quick = min(speed, @pace) >= quick_speed
+  gap = aim - @goal
+  @goal = if is_quick or gap.length() <= reach { aim } else { @goal + gap.direction() * reach }
 }
 
 // Whether it's above the pool, so that any paste it touches is paste that it carries.

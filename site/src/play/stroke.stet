@@ -2,10 +2,7 @@
 import ../physics/grain { tick_seconds }
 import ../physics/paste { Paste }
 import ./gauge { reading_of }
-import ./hand { Hand }
-
-// The starting mix is sure to jam at this speed.
-const quick_speed = 35.0
+import ./hand { Hand, quick_speed }
 
 // A stroke has to go this far through wetted paste. It's judged when it ends, since it may yet jam,
 // but stirring that goes on and on is judged in parts.

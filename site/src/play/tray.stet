@@ -117,8 +117,9 @@ fn Tray.drop_marble(edit self, pointer: Vector) {
   @marbles_dropped += 1
 }
 
-// Lets these ticks pass, while the pointer moves steadily to a new place.
-pub fn Tray.advance(edit self, ticks: Int, pointer: Vector) {
+// Lets these ticks pass, while the pointer moves steadily to a new place. By the clock, it took
+// `slowdown` times as long as they do.
+pub fn Tray.advance(edit self, ticks: Int, pointer: Vector, slowdown: F64 = 1.0) {
   claim @paste.grains.size == old @paste.grains.size
 
   // The total of water changes only while Water or Sponge is at work, and only in its direction.
@@ -128,11 +129,11 @@ pub fn Tray.advance(edit self, ticks: Int, pointer: Vector) {
 
   start = @mixer?.aim else @hand?.aim else pointer
   for done in 0..ticks {
-    @tick(start + (pointer - start) * (F64(done + 1) / F64(ticks)))
+    @tick(start + (pointer - start) * (F64(done + 1) / F64(ticks)), slowdown)
   }
 }
 
-fn Tray.tick(edit self, pointer: Vector) {
+fn Tray.tick(edit self, pointer: Vector, slowdown: F64) {
   claim @paste.grains.size == old @paste.grains.size
   claim every i, now in @paste.hardnesses {
     now == hardness.after_tick(
@@ -144,7 +145,9 @@ fn Tray.tick(edit self, pointer: Vector) {
 
   if @hand?.body.position is some(place) {
     surface_y = @surface_y(place.x)
-    if edit @hand is some(hand) { hand.steer(pointer, surface_y, @paste.dish) }
+    if edit @hand is some(hand) {
+      hand.steer(pointer, surface_y, @paste.dish, slowdown: slowdown)
+    }
   }
 
   if @mixer is not none {
