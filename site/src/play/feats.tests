@@ -1,4 +1,5 @@
 import ../physics/dish { Dish }
+import ../physics/grain { tick_seconds }
 import ../physics/vector { Vector }
 import ../physics/wetness { driest, starting_mix, wettest }
 import ./helpers { Player }
@@ -92,6 +93,24 @@ test "a stroke through a wet patch counts, unless it runs on and jams" {
   player.drag(x, 62.0, (x - 25.0) / 90.0)
   player.wait(0.5)
   expect happening(player.tray).has(:slide) == is_ticked
+}
+
+test "one long stroke that jams at its far end shows only that, and one that never jams is runny" {
+  set_time_limit(120s)
+  (last_x, feat) = each((90, Feat.jam), (126, Feat.slide))
+  var player = Player(:large), seen = Set<Feat>(), most_solid = 0
+  for x in 18..=last_x by 12 { player.hold(:jug, F64(x), 62.0, 1.5) }
+  player.tray.obey(:press(:finger, Vector(18.0, 62.0)))
+  player.wait(2.0)
+  for tick in 1..=210 {
+    player.drag(18.0 + 112.0 * F64(min(tick, 150)) / 150.0, 62.0, tick_seconds)
+    if tick == 150 { player.tray.obey(:release) }
+    for it in happening(player.tray) { seen.add(it) }
+    most_solid = max(most_solid, player.tray.paste.solid_count())
+  }
+
+  expect (most_solid > 0) == (feat == :jam)
+  expect Feat.all.filter(it => seen.has(it)) == [feat]
 }
 
 test "stirring the wettest paste counts before it stops, but only with a finger" {
