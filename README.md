@@ -33,7 +33,7 @@ Under 30 frames a second the paste goes into slow motion, but a stroke is still 
 - The gauge's white bar is that range. When its ends have different words, a line under the gauge names them, as in "From Dry to Runny", and a screen reader gets it too. The line moves nothing as it comes and goes.
 - **Even it out**, under the gauge, brings all the paste that isn't counted as spilled to its own average wetness at once, even if it's in a ladle or in the air. It changes nothing else: not the spilled paste, the coloring, the marbles, a tool that's held or the things to try. It's grayed out while that paste is even. A spill that's wetter or drier still shows in the bar and the line, and can be evened out once it's wiped up.
 - Water is counted in whole millionths of the gauge, and evening out keeps the total exactly. So when it doesn't divide, grains all through the dish get one millionth more than the rest. A difference that small counts as even, and has no bar or line, even if it falls right between two words.
-- "Make it too runny to jam" takes a quick finger stroke, at least ten grains long, through paste that's Thin or Runny. It's ticked when the stroke ends, if nothing near the finger turned solid. "Rescue it with the sponge" takes the gauge from Runny back to Just right. Start over is no rescue, and forgets that it was Runny.
+- "Make it too runny to jam" takes a quick finger stroke, at least ten grains long, through paste that's Thin or Runny. A stroke lasts until the finger lifts, or slows for a tenth of a second, however long it is. It's ticked then, if nothing near the finger turned solid anywhere along it. "Rescue it with the sponge" takes the gauge from Runny back to Just right. Start over is no rescue, and forgets that it was Runny.
 
 ## The rules that it keeps
 

@@ -113,10 +113,12 @@ test "one long stroke that jams at its far end shows only that, and one that nev
   expect Feat.all.filter(it => seen.has(it)) == [feat]
 }
 
-test "stirring the wettest paste counts before it stops, but only with a finger" {
+test "stirring the wettest paste counts once it stops, but only with a finger" {
   var player = Player(mix: wettest)
   tool = each(Tool.finger, Tool.fist, Tool.jug)
   player.sweep(tool, 64.0, 70.0, 1.5)
+  expect not happening(player.tray).has(:slide)
+  player.wait(0.1)
   expect happening(player.tray).has(:slide) == (tool == :finger)
 }
 

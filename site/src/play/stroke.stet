@@ -4,10 +4,12 @@ import ../physics/paste { Paste }
 import ./gauge { reading_of }
 import ./hand { Hand, quick_speed }
 
-// A stroke has to go this far through wetted paste. It's judged when it ends, since it may yet jam,
-// but stirring that goes on and on is judged in parts.
+// A stroke has to go this far through wetted paste. It's judged when it ends, since it may yet jam.
 const least_length = 10.0
-const longest_part = 60.0
+
+// It ends once the finger has been slow for this long. A shorter lull may be just a gap between the
+// pointer's reports, and paste that the finger has already struck takes a moment to set.
+const ticks_to_end = 12
 
 // A finger with fewer grains than this so near it is only skimming the paste.
 const nearness = 6.0
@@ -19,21 +21,27 @@ pub type Strokes {
   // These are about the stroke that's under way.
   wet_length: F64 = 0.0,
   has_jammed: Bool = false,
+  ticks_left: Int = 0,
 }
 
 pub fn Strokes.new() -> Strokes { Strokes {} }
 
 pub fn Strokes.tick(edit self, hand: Hand?, paste: Paste) {
   finger = hand else return @judge()
-  if finger.pose != :finger or finger.pace < quick_speed { return @judge() }
+  is_quick = finger.pace >= quick_speed
+  @ticks_left = if is_quick { ticks_to_end } else { @ticks_left - 1 }
+  if finger.pose != :finger or @ticks_left <= 0 { return @judge() }
 
   speed = finger.body.velocity.length()
-  if speed >= quick_speed and is_in_wetted(finger, paste) { @wet_length += speed * tick_seconds }
+  if is_quick and speed >= quick_speed and is_in_wetted(finger, paste) {
+    @wet_length += speed * tick_seconds
+  }
+
   if paste.is_solid_near(finger.body.position, 12.0) { @has_jammed = true }
-  if @wet_length >= longest_part { @judge() }
 }
 
-fn Strokes.judge(edit self) {
+// Ends the stroke that's under way.
+pub fn Strokes.judge(edit self) {
   is_clean = @wet_length >= least_length and not @has_jammed
   self = Strokes { has_slid_through: @has_slid_through or is_clean }
 }

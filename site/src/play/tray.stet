@@ -86,7 +86,10 @@ pub fn Tray.obey(edit self, command: Command) {
 fn Tray.press(edit self, tool: Tool, at: Vector) {
   @mixer = none
   match tool {
-    :finger => @hand = Hand(:finger, at, @paste.dish)
+    :finger => {
+      @strokes.judge()
+      @hand = Hand(:finger, at, @paste.dish)
+    }
     :fist => @hand = Hand.punching(at, @surface_y(at.x), @paste.dish)
     :ladle => @hand = Hand(:ladle, at, @paste.dish)
     :palm => @hand = Hand.grabbing(at, @surface_y(at.x), @paste.dish)
