@@ -1,5 +1,8 @@
 import test_tabs { BrowserTab, becomes_true, css, open_blank_tab, wait }
-import ./helpers { canvas, color, figure, open_tray, pixels_per_unit, point, press, reading, sight }
+import ./helpers {
+  canvas, click_over, color, figure, open_tray, pixels_per_unit, point, press, reading, sight,
+  sights_across, spill,
+}
 import ./play/feats { Feat }
 
 with test_tabs
@@ -312,12 +315,17 @@ test "a click on Even it out doesn't lift a hand that the space bar is holding d
   expect sight(tab, 40, 58) == :glove
 }
 
-test "a second finger can press Even it out while the first stays in the paste" {
-  set_time_limit(120s)
+fn open_touch_screen() -> BrowserTab {
   tab = open_blank_tab()
   tab.add_touch_screen()
   tab.visit("/")
   tab.set_frame_rate(30)
+  tab
+}
+
+test "a second finger can press Even it out while the first stays in the paste" {
+  set_time_limit(120s)
+  tab = open_touch_screen()
   wet_a_patch(tab)
   scale = pixels_per_unit(tab)
   tab.finger_down(canvas(), 40.0 * scale, 66.0 * scale)
@@ -330,4 +338,63 @@ test "a second finger can press Even it out while the first stays in the paste" 
   tab.finger_up(finger: 2)
   wait(500ms)
   expect tab.is_disabled("Even it out") == is_pressed and sight(tab, 40, 58) == :sunken_glove
+}
+
+test "the space bar keeps a finger down through double clicks on the chores, and See the grains" {
+  set_time_limit(120s)
+  tab = open_tray()
+  spill(tab)
+  wet_a_patch(tab)
+  tab.focus(canvas())
+  point(tab, 40, 66)
+  tab.key_down("space")
+  wait(500ms)
+  top = tab.bounding_box(canvas()).y
+  for control in ["Even it out", "Even it out", "Wipe up", "Wipe up"] {
+    click_over(tab, control)
+    tab.key_repeat("space")
+    wait(100ms)
+    expect sight(tab, 40, 58) == :sunken_glove
+  }
+
+  click_over(tab, "See the grains")
+  tab.key_repeat("space")
+  hold(tab, ["right"], 1s)
+  expect tab.bounding_box(canvas()).y == top and figure(tab, "spilled") == 0
+
+  // In the close-up, grains are drawn over a finger that's down.
+  expect sights_across(tab, 50, 54, 58).has(:liquid) and sight(tab, 52, 44) == :glove
+  tab.key_up("space")
+  wait(100ms)
+  expect not sights_across(tab, 51, 53, 58).has(:liquid) and tab.is_checked("See the grains")
+}
+
+fn tap_with(tab: BrowserTab, finger: Int, control: Str) {
+  box = tab.bounding_box(control)
+  tab.finger_down(control, box.width / 2.0, box.height / 2.0, finger: finger)
+  tab.finger_up(finger: finger)
+  wait(100ms)
+}
+
+test "a second finger wipes up, switches the view and chooses a tool, which ends the hold" {
+  set_time_limit(120s)
+  tab = open_touch_screen()
+  spill(tab)
+  scale = pixels_per_unit(tab)
+  tab.finger_down(canvas(), 40.0 * scale, 66.0 * scale)
+  wait(500ms)
+  tap_with(tab, 2, "Wipe up")
+  expect figure(tab, "spilled") == 0
+  for is_on in [true, false] {
+    tap_with(tab, 2, "See the grains")
+    expect tab.is_checked("See the grains") == is_on
+  }
+
+  expect sight(tab, 40, 58) == :sunken_glove
+  tap_with(tab, 2, "Punch")
+  expect tab.texts(css("[aria-pressed=true]")) == ["Punch"] and sight(tab, 40, 64) == :glove
+
+  tab.finger_up()
+  tab.tap("See the grains")
+  expect tab.is_checked("See the grains")
 }

@@ -71,3 +71,26 @@ pub fn tone(tab: BrowserTab, left: F64) -> (Int, Int) {
   seen = List.filled_by(60, i => color(tab, left + F64(i) * 0.1, 58.0 + F64(i * 7 % 60) * 0.13))
   (seen.sum(it => Int(it.g)) / 60, seen.sum(it => Int(it.r)) / 60)
 }
+
+// Flings handfuls over the left wall until over 100 grains are spilled, and chooses the finger.
+pub fn spill(tab: BrowserTab) {
+  tab.click("Roll")
+  while figure(tab, "spilled") <= 100 {
+    press(tab, 55, 20)
+    wait(800ms)
+    point(tab, 20, 12)
+    wait(130ms)
+    tab.pointer_up()
+    wait(1500ms)
+  }
+
+  tab.click("Finger")
+}
+
+// Clicks the middle of a control as a mouse would, even if it's grayed out.
+pub fn click_over(tab: BrowserTab, control: Str) {
+  (box, page) = (tab.bounding_box(control), tab.bounding_box(css("main")))
+  tab.point_at(css("main"), box.x + box.width / 2.0 - page.x, box.y + box.height / 2.0 - page.y)
+  tab.pointer_down()
+  tab.pointer_up()
+}
