@@ -1,7 +1,7 @@
 import test_tabs { BrowserTab, becomes_true, css, open_blank_tab, wait }
 import ./helpers {
-  canvas, click_over, color, figure, open_tray, pixels_per_unit, point, press, reading, sight,
-  sights_across, spill,
+  canvas, color, figure, open_tray, pixels_per_unit, point, press, reading, sight, sights_across,
+  spill,
 }
 import ./play/feats { Feat }
 
@@ -340,6 +340,21 @@ test "a second finger can press Even it out while the first stays in the paste" 
   expect tab.is_disabled("Even it out") == is_pressed and sight(tab, 40, 58) == :sunken_glove
 }
 
+// A control is found by its place on the page, so that it can be pressed even if it's grayed out.
+fn middle_of(tab: BrowserTab, control: Str) -> (F64, F64) {
+  // The switch's words are pressed, and not its box, since a label has ways of its own.
+  target = if control == "See the grains" { css("label") } else { "{control}" }
+  (box, page) = (tab.bounding_box(target), tab.bounding_box(css("main")))
+  (box.x + box.width / 2.0 - page.x, box.y + box.height / 2.0 - page.y)
+}
+
+fn click_over(tab: BrowserTab, control: Str) {
+  (x, y) = middle_of(tab, control)
+  tab.point_at(css("main"), x, y)
+  tab.pointer_down()
+  tab.pointer_up()
+}
+
 test "the space bar keeps a finger down through double clicks on the chores, and See the grains" {
   set_time_limit(120s)
   tab = open_tray()
@@ -369,10 +384,10 @@ test "the space bar keeps a finger down through double clicks on the chores, and
   expect not sights_across(tab, 51, 53, 58).has(:liquid) and tab.is_checked("See the grains")
 }
 
-fn tap_with(tab: BrowserTab, finger: Int, control: Str) {
-  box = tab.bounding_box(control)
-  tab.finger_down(control, box.width / 2.0, box.height / 2.0, finger: finger)
-  tab.finger_up(finger: finger)
+fn tap_over(tab: BrowserTab, control: Str) {
+  (x, y) = middle_of(tab, control)
+  tab.finger_down(css("main"), x, y, finger: 2)
+  tab.finger_up(finger: 2)
   wait(100ms)
 }
 
@@ -383,18 +398,108 @@ test "a second finger wipes up, switches the view and chooses a tool, which ends
   scale = pixels_per_unit(tab)
   tab.finger_down(canvas(), 40.0 * scale, 66.0 * scale)
   wait(500ms)
-  tap_with(tab, 2, "Wipe up")
+  tap_over(tab, "Wipe up")
   expect figure(tab, "spilled") == 0
   for is_on in [true, false] {
-    tap_with(tab, 2, "See the grains")
+    tap_over(tab, "See the grains")
     expect tab.is_checked("See the grains") == is_on
   }
 
   expect sight(tab, 40, 58) == :sunken_glove
-  tap_with(tab, 2, "Punch")
+  tap_over(tab, "Punch")
   expect tab.texts(css("[aria-pressed=true]")) == ["Punch"] and sight(tab, 40, 64) == :glove
 
   tab.finger_up()
   tab.tap("See the grains")
   expect tab.is_checked("See the grains")
+}
+
+// What holds the tool, and what presses the controls meanwhile.
+type Hands = space_and_mouse | space_and_finger | mouse_and_finger | finger_and_mouse | two_fingers
+
+fn Hands.take_hold(self, tab: BrowserTab, x: F64, y: F64) {
+  scale = pixels_per_unit(tab)
+  match self {
+    :space_and_mouse | :space_and_finger => {
+      tab.focus(canvas())
+      point(tab, x, y)
+      tab.key_down("space")
+    }
+    :mouse_and_finger => press(tab, x, y)
+    :finger_and_mouse | :two_fingers => tab.finger_down(canvas(), x * scale, y * scale)
+  }
+}
+
+fn Hands.operate(self, tab: BrowserTab, control: Str) {
+  if self is :space_and_mouse | :finger_and_mouse {
+    click_over(tab, control)
+  } else {
+    tap_over(tab, control)
+  }
+
+  if self is :space_and_mouse | :space_and_finger { tab.key_repeat("space") }
+  wait(100ms)
+}
+
+fn Hands.lift(self, tab: BrowserTab) {
+  match self {
+    :space_and_mouse | :space_and_finger => tab.key_up("space")
+    :mouse_and_finger => tab.pointer_up()
+    :finger_and_mouse | :two_fingers => tab.finger_up()
+  }
+}
+
+test "however a tool is held, each control does its job once, and only some end the hold" {
+  set_time_limit(120s)
+  hands = each(Hands.all)
+  (ender, chosen) = each(("Start over", "Water"), ("Punch", "Punch"), ("Roll a firm ball", "Roll"))
+  tab = open_touch_screen()
+  wet_a_patch(tab)
+
+  // Over the bare table, the jug's stream shows that it's held, and wets nothing.
+  tab.click("Water")
+  hands.take_hold(tab, 5, 25)
+  var is_held = true, is_close_up = false
+  for control in [
+    "Even it out",
+    "Even it out",
+    "Wipe up",
+    "See the grains",
+    "Water",
+    ender,
+    "See the grains",
+  ] {
+    hands.operate(tab, control)
+    if control == ender { is_held = false }
+    if control == "See the grains" { is_close_up = not is_close_up }
+    expect sights_across(tab, 3, 7, 42).has(:water) == is_held
+    expect tab.is_checked("See the grains") == is_close_up and tab.is_disabled("Even it out")
+  }
+
+  hands.lift(tab)
+  wait(100ms)
+  expect not tab.is_checked("See the grains") and tab.texts(css("[aria-pressed=true]")) == [chosen]
+}
+
+type Tap = plain | slid_off | outlasting_the_hold | begun_before_the_hold
+
+test "a tap beside another finger counts once whichever lands or lifts first, unless it slides off" {
+  set_time_limit(120s)
+  tap = each(Tap.all)
+  tab = open_touch_screen()
+  wait(100ms)
+  for control in ["See the grains", "Punch"] {
+    if tap != :begun_before_the_hold { tab.finger_down(canvas(), 50.0, 50.0) }
+    tab.finger_down(control, 10.0, 10.0, finger: 2)
+    if tap == :begun_before_the_hold { tab.finger_down(canvas(), 50.0, 50.0) }
+    if tap == :slid_off { tab.finger_move(control, 10.0, 80.0, finger: 2) }
+    if tap == :outlasting_the_hold { tab.finger_up() }
+    tab.finger_up(finger: 2)
+    if tap != :outlasting_the_hold { tab.finger_up() }
+    wait(100ms)
+  }
+
+  expect tab.is_checked("See the grains") == (tap != :slid_off)
+  expect tab.texts(css("[aria-pressed=true]"))
+    == [if tap == :slid_off { "Finger" } else { "Punch" }]
 }

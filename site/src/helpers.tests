@@ -86,11 +86,3 @@ pub fn spill(tab: BrowserTab) {
 
   tab.click("Finger")
 }
-
-// Clicks the middle of a control as a mouse would, even if it's grayed out.
-pub fn click_over(tab: BrowserTab, control: Str) {
-  (box, page) = (tab.bounding_box(control), tab.bounding_box(css("main")))
-  tab.point_at(css("main"), box.x + box.width / 2.0 - page.x, box.y + box.height / 2.0 - page.y)
-  tab.pointer_down()
-  tab.pointer_up()
-}
