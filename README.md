@@ -22,6 +22,8 @@ Choose a tool, and use it with a mouse or a finger. Or Tab to the tray, where Sp
 
 **See the grains** shows the particles, in their colors unless they're solid, and the chains of force between them. **Wipe up** puts spilled paste back. **Start over** pours a fresh tray of the starting mix, with no marbles or coloring, and leaves the things to try ticked. Nothing is saved between visits.
 
+While a tool is held, a click or a second finger's tap still works any control, once. Even it out, Wipe up and See the grains leave the tool held, even when they're grayed out. Start over, choosing another tool and tabbing away end the hold.
+
 Under 30 frames a second the paste goes into slow motion, but a stroke is still gentle or quick by the clock. The hand trails a gentle stroke, and a dot shows the pointer until it catches up. Letting go lifts it wherever it has got to. This holds down to 10 frames a second, and isn't promised below that.
 
 ### Wetter and drier
@@ -74,8 +76,7 @@ The proofs are about the simulation, and three gaps apply to all of them:
 - Proved: every grain that isn't spilled ends up at the average of those grains, to within a millionth of the gauge. Spilled grains keep their wetness, and the total stays the same.
 - Proved: no grain's place, speed, hardness, load or color changes, and nor does a marble, the hand, the jug or the sponge.
 - Proved: the page is told to gray out the button exactly when the paste is that even. If nothing is spilled, the gauge then has no line to show.
-- Only tested: that one press leaves a held tool down and ticks nothing to try, the line's words, that the line shifts nothing, and that evened paste looks and jams alike. The odd millionth changes a threshold by a fortieth at most, and very rarely makes some grains a faint shade darker under See the grains.
-- Tabbing from the tray to the button lets go of a tool that Space was holding, as tabbing away always does.
+- Only tested: that a press ticks nothing to try, the line's words, that the line shifts nothing, and that evened paste looks and jams alike. The odd millionth changes a threshold by a fortieth at most, and very rarely makes some grains a faint shade darker under See the grains.
 
 **A marble bounces once, and then drowns.**
 - Proved: the paste throws a marble back up at most once, only when there's solid paste beside it, and never while it's drowned. A throw sends it upward at 15 grains a second or more. The tray never holds more than twelve.

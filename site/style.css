@@ -55,6 +55,9 @@ canvas:not(:focus-visible) + #keys { display: none }
 button { border: 1px solid var(--line); background: var(--panel); color: var(--chalk) }
 button:hover:enabled { border-color: var(--mist) }
 
+/* A grayed-out button would swallow the press that the page needs to keep the focus in the tray. */
+button:disabled { pointer-events: none }
+
 .tools { container-type: inline-size; display: flex; justify-content: center; gap: 0.5rem; width: 100% }
 .tools button { flex: 0 1 8rem; min-width: 0; height: 3rem; font-size: 1rem }
 .tools svg { flex: none; width: 1.35rem; height: 1.35rem }
@@ -123,6 +126,10 @@ aside .mix { gap: 0.4rem }
 }
 
 .switches { display: flex; gap: 1.25rem; margin-inline-start: auto; padding-block: 0.3rem }
+
+/* A switch's box takes the clicks on its words, since a label that's clicked always moves the focus. */
+.switch { position: relative }
+.switch input::after { content: ""; position: absolute; inset: 0 }
 
 .feats small { color: var(--mist); font-size: 0.85rem; font-weight: 400 }
 .feats ul { display: grid; margin: 0 -0.5rem; padding: 0; list-style: none }

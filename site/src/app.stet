@@ -1,6 +1,7 @@
 // A tray of cornstarch paste to poke, punch, scoop and roll.
 import site
 import ./toolbar { Toolbar }
+import ./buttons { Switch }
 import ./controls
 import ./panel
 import ./stage { Stage }
@@ -8,20 +9,20 @@ import ./stage { Stage }
 const config = site.Config { base: "./", wasm: ["site/src/engine"] }
 
 view Page() {
-  <main class="dark">
+  <main
+    class="dark"
+    on.pointerdown={buttons.note_landing(event)}
+    on.mousedown={buttons.keep_focus(event)}
+  >
     <header>
       <h1>"A Tray of Cornstarch"</h1>
       <p>"Solid under a quick hand. Liquid the moment you stop."</p>
       <div class="switches">
-        <label>
-          <input
-            type="checkbox"
-            role="switch"
-            checked={controls.shows_grains}
-            on.change={controls.show_grains(checked)}
-          />
-          "See the grains"
-        </label>
+        <Switch
+          label="See the grains"
+          is_on={controls.shows_grains}
+          on.flip={controls.switch_view()}
+        />
       </div>
     </header>
     <div class="play"><Stage/><Toolbar/></div>

@@ -30,16 +30,24 @@ var holder: Holder? = none
 var arrows_held = List<Arrow>()
 var is_shift_held = false
 
+// This outlasts the hold, if a button ends that first.
+pub var is_space_down = false
+
 var commands = List<Command>()
 
 pub fn send(command: Command) { @commands.push(command) }
 pub fn take_commands() -> List<Command> { replace(edit @commands, []) }
 
-pub fn show_grains(is_on: Bool) { @shows_grains = is_on }
+pub fn switch_view() { @shows_grains = not @shows_grains }
 
 pub fn choose(choice: Tool) {
   if choice != @tool { let_go() }
   @tool = choice
+}
+
+pub fn start_over() {
+  let_go()
+  send(:start_over)
 }
 
 pub fn pointer_down(event: PointerEvent) {
@@ -59,13 +67,6 @@ pub fn pointer_up(event: PointerEvent) {
 // Whether it's a mouse, a pen or a finger that holds the hand down.
 pub fn is_dragging() -> Bool { @holder is some(:pointer(_)) }
 
-// Whether a finger has lifted from a button while another holds the hand down. A browser makes no
-// click of that.
-pub fn is_second_tap(event: PointerEvent) -> Bool {
-  is_on_button = 0.0 <= event.x <= event.width and 0.0 <= event.y <= event.height
-  event.touch and is_on_button and is_dragging()
-}
-
 fn place_of(event: PointerEvent) -> Vector {
   Vector(event.x, event.y) * (@dish.scene_width() / max(1.0, event.width))
 }
@@ -78,6 +79,7 @@ pub fn key_down(event: KeyEvent) {
     if not @arrows_held.has(arrow) { @arrows_held.push(arrow) }
   } else if event.key == " " {
     event.prevent_default()
+    @is_space_down = true
     if not event.repeat and @holder is none { take_hold(:space_bar) }
   }
 }
@@ -85,12 +87,17 @@ pub fn key_down(event: KeyEvent) {
 pub fn key_up(event: KeyEvent) {
   @is_shift_held = event.shift
   @arrows_held.retain(arrow => arrow.key != event.key)
-  if event.key == " " and @holder == Holder.space_bar { let_go() }
+  if event.key == " " { lift_space() }
 }
 
 // A key that's let go after the focus has moved on is never reported.
 pub fn forget_keys() {
   @arrows_held.clear()
+  lift_space()
+}
+
+fn lift_space() {
+  @is_space_down = false
   if @holder == Holder.space_bar { let_go() }
 }
 

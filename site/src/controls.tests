@@ -503,3 +503,14 @@ test "a tap beside another finger counts once whichever lands or lifts first, un
   expect tab.texts(css("[aria-pressed=true]"))
     == [if tap == :slid_off { "Finger" } else { "Punch" }]
 }
+
+test "Start over ends a finger's hold, so that another can press before the first has lifted" {
+  set_time_limit(120s)
+  tab = open_touch_screen()
+  scale = pixels_per_unit(tab)
+  tab.finger_down(canvas(), 40.0 * scale, 66.0 * scale)
+  tap_over(tab, "Start over")
+  tab.finger_down(canvas(), 100.0 * scale, 66.0 * scale, finger: 2)
+  wait(500ms)
+  expect sight(tab, 40, 58) == :liquid and sight(tab, 100, 58) == :sunken_glove
+}

@@ -1,5 +1,6 @@
 // What's beside the picture.
 import icons { Icon }
+import ./buttons { Button }
 import ./controls
 import ./physics/wetness { Wetness, driest, wettest }
 import ./play/feats { Feat }
@@ -29,15 +30,14 @@ pub view MixGauge() {
     </div>
     <div class="ends" aria-hidden="true"><span>"Drier"</span><span>"Wetter"</span></div>
     <p class="range-words" aria-live="polite">{stage.gauge.range_in_words() else ""}</p>
-    // A click leaves the focus where it is, since the tray lets go of its keys when it loses it.
-    <button
+    // A click leaves the focus where it is, since this is about to be grayed out.
+    <Button
       disabled={stage.is_even}
       on.mousedown={event.prevent_default()}
-      on.click={controls.send(:even_out)}
-      on.pointerup={if controls.is_second_tap(event) { controls.send(:even_out) }}
+      on.press={controls.send(:even_out)}
     >
       <Icon name={icons.blend}/>"Even it out"
-    </button>
+    </Button>
   </section>
 }
 
@@ -57,13 +57,13 @@ pub view GrainCount() {
       <div class="spilled"><dt>"Spilled"</dt><dd>{@census.spilled.with_commas()}</dd></div>
     </dl>
     <div class="chores">
-      <button disabled={@census.spilled == 0} on.click={controls.send(:wipe_up)}>
+      <Button disabled={@census.spilled == 0} on.press={controls.send(:wipe_up)}>
         <Icon name={icons.brush_cleaning}/>
         "Wipe up"
-      </button>
-      <button on.click={controls.send(:start_over)}>
+      </Button>
+      <Button on.press={controls.start_over()}>
         <Icon name={icons.rotate_ccw}/>"Start over"
-      </button>
+      </Button>
     </div>
   </section>
 }
@@ -78,10 +78,10 @@ pub view ThingsToTry() {
       for feat in Feat.all {
         is_done = stage.feats_done.has(feat)
         <li>
-          <button class.done={is_done} on.click={controls.choose(feat.tool)}>
+          <Button class.done={is_done} on.press={controls.choose(feat.tool)}>
             <Icon name={if is_done { icons.circle_check } else { icons.circle }}/>
             {feat.invitation}
-          </button>
+          </Button>
           if is_done { <span class="sr-only">"Done"</span> }
         </li>
       }

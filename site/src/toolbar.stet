@@ -1,5 +1,6 @@
 // The row of tools under the picture, and a line on how to use the one that's chosen.
 import icons { Icon }
+import ./buttons { Button }
 import ./controls
 import ./play/tray { Tool }
 
@@ -39,10 +40,10 @@ table hint(tool: Tool) -> Str {
 pub view Toolbar() {
   <div class="tools" role="group" aria-label="Tools">
     for tool in Tool.all {
-      <button aria-pressed={tool == controls.tool} on.click={controls.choose(tool)}>
+      <Button aria-pressed={tool == controls.tool} on.press={controls.choose(tool)}>
         <Icon name={icon(tool)}/>
         {label(tool)}
-      </button>
+      </Button>
     }
   </div>
   <p class="hint" aria-live="polite">{hint(controls.tool)}</p>

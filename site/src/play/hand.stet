@@ -117,7 +117,10 @@ pub fn Hand.steer(edit self, pointer: Vector, surface_y: F64, dish: Dish, slowdo
   @age += 1
   is_raised = @is_raised(surface_y)
   @ticks_clear = if @body.contacts > 0 and not is_raised { 0 } else { @ticks_clear + 1 }
-  if @pose == :ladle { @tip(is_raised and @body.contacts > 0 and not @is_trailing()) }
+  if @pose == :ladle {
+    @tip(is_raised and @body.contacts > 0 and not @is_trailing())
+  }
+
   if @pose == :palm { @knead() }
   if @pose == :fist and @age <= punch_ticks {
     return @push_toward(Vector(0.0, punch_speed), top_speed)

@@ -1,5 +1,4 @@
 import random
-import ../physics/dish { Dish }
 import ../physics/vector { Vector }
 import ../physics/wetness { starting_mix, wettest }
 import ./tray { with_streak }
