@@ -1,6 +1,6 @@
 import test_tabs { BrowserTab, open_blank_tab, wait }
 import ./helpers {
-  canvas, color, open_tray, pixels_per_unit, point, press, sight, sights_across, tone,
+  canvas, color, open_tray, pixels_per_unit, point, press, sight, sights_across, spill, tone,
 }
 
 with test_tabs
@@ -145,6 +145,22 @@ test "a drop of coloring lands on the paste below it, until the player starts ov
   tab.click("Start over")
   wait(100ms)
   expect sight(tab, 50, 56) == :liquid
+}
+
+test "a drop of coloring tints a spill that it's on or above, and never the pool beside it" {
+  set_time_limit(120s)
+  tab = open_tray()
+  spill(tab)
+  wait(2s)
+  tab.click("Color")
+  for y in [72.0, 20.0] {
+    press(tab, 5, y)
+    tab.pointer_up()
+    point(tab, 70, 20)
+    wait(100ms)
+    expect sight(tab, 5, 72) == if y == 72.0 { :red } else { :water }
+    expect [14.0, 16.0, 18.0].all(x => sight(tab, x, 70) == :liquid and sight(tab, x, 55) == :liquid)
+  }
 }
 
 test "the jug pours a stream down to the paste, for as long as it's held" {

@@ -196,6 +196,47 @@ test "each drop of coloring is the next color" {
   expect Dye.all.all(dye => player.tray.paste.dyes.has(dye))
 }
 
+// A large dish that has had over 100 grains flung onto the table at its left, and has settled.
+fn with_spill() -> Player {
+  var player = Player(:large)
+  while Census.of(player.tray.paste).spilled <= 100 {
+    player.tray.obey(:press(:palm, Vector(55.0, 20.0)))
+    player.wait(0.8)
+    player.drag(20.0, 12.0, 0.15)
+    player.tray.obey(:release)
+    player.wait(1.5)
+  }
+
+  player.wait(3.0)
+  player
+}
+
+// Adds a drop, and returns where the grains are that it colored.
+fn Tray.colored_by_drop(edit self, x: F64, y: F64) -> List<Vector> {
+  before = copy @paste.dyes
+  @obey(:press(:dropper, Vector(x, y)))
+  changed = List.filled_by(before.size, i => i).filter(i => @paste.dyes[i] != before[i])
+  changed.map(i => @paste.grains[i].position)
+}
+
+test "a drop on a spill or above it colors only the spill, and one in the dish only the pool" {
+  set_time_limit(120s)
+  var tray = with_spill().tray
+  on = tray.colored_by_drop(5.0, 72.0)
+  expect on.any(it => it.is_within(1.0, Vector(5.0, 72.0))) and on.all(it => it.x < 10.0)
+  above = tray.colored_by_drop(5.0, 10.0)
+  expect above.size > 20 and above.all(it => it.x < 10.0)
+  inside = tray.colored_by_drop(12.0, 66.0)
+  expect inside.size > 20 and inside.all(it => it.x > 11.0)
+}
+
+test "a drop on the bare table colors nothing, and one above the pool still colors that" {
+  var tray = Player(:large).tray
+  expect tray.colored_by_drop(5.0, 72.0).is_empty()
+  colored = tray.colored_by_drop(70.0, 30.0)
+  expect colored.size > 50 and colored.all(it => it.is_within(8.0, Vector(70.0, 54.0)))
+}
+
 // A calm dish, with one wetness in this percentage of its grains from the left.
 pub fn with_streak(dish: Dish, percent: Int, left: Wetness, rest: Wetness) -> Player {
   paste = Player(dish).tray.paste
