@@ -33,6 +33,13 @@ pub fn Dish.is_under(self, point: Vector) -> Bool {
   @spans(point.x) and (point.y < rim_y or @is_inside_glass(point))
 }
 
+// The glass parts the scene into these. What's under the dish's bottom isn't inside it.
+pub type Side = left | inside | right
+
+pub fn Dish.side_of(self, point: Vector) -> Side {
+  if @is_under(point) { :inside } else if point.x < @middle() { :left } else { :right }
+}
+
 // Whether x is between the middles of the two walls.
 pub fn Dish.spans(self, x: F64) -> Bool { (x - @middle()).abs() < @half_width() }
 

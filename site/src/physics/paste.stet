@@ -64,6 +64,10 @@ pub spec fn Paste.differs_only_in_water(self, other: Paste) -> Bool {
   identical(self, Paste { ..other, wetnesses: @wetnesses })
 }
 
+pub spec fn Paste.differs_only_in_color(self, other: Paste) -> Bool {
+  identical(self, Paste { ..other, dyes: @dyes })
+}
+
 pub fn Paste.new(dish: Dish) -> Paste {
   claim result.dish == dish
   claim result.is_at_rest()

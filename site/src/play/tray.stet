@@ -66,6 +66,23 @@ pub fn Tray.obey(edit self, command: Command) {
       }
   }
 
+  // Coloring stays on the dropper's side of the glass, and only Start over takes it out.
+  claim match command {
+    :press(:dropper, at) => every i, grain in @paste.grains {
+      @paste.dish.side_of(grain.position) == @paste.dish.side_of(at)
+        or @paste.dyes[i] == (old @paste.dyes)[i]
+    }
+    :start_over => true
+    else => @paste.dyes == old @paste.dyes
+  }
+
+  // It changes nothing but the look.
+  claim if command is :press(:dropper, _) {
+    @paste.differs_only_in_color(old @paste)
+      and identical(@hand, old @hand)
+      and identical(@marbles, old @marbles)
+  }
+
   // Water and Sponge are at work from when they're pressed until they're let go, and no longer.
   claim match command {
     :press(:jug, _) => @mixer?.kind == :jug
@@ -124,6 +141,9 @@ fn Tray.drop_marble(edit self, pointer: Vector) {
 // `slowdown` times as long as they do.
 pub fn Tray.advance(edit self, ticks: Int, pointer: Vector, slowdown: F64 = 1.0) {
   claim @paste.grains.size == old @paste.grains.size
+
+  // Each grain keeps its color, so coloring goes only where the paste does.
+  claim @paste.dyes == old @paste.dyes
 
   // The total of water changes only while Water or Sponge is at work, and only in its direction.
   claim @mixer?.kind == old @mixer?.kind
