@@ -16,7 +16,7 @@ Choose a tool, and use it with a mouse or a finger. Or Tab to the tray, where Sp
 | Scoop | Press in the paste and lift. Hold still in the air to pour, though your hand may tremble by half a grain each way. It stays level while the pointer travels at 5 grains a second or more. |
 | Roll | Hold to grab a handful, and make circles to keep it firm. Stop, and it droops. A dot shows the pointer when it's away from the palm. |
 | Marble | Click to drop one. The tray holds twelve, and then the oldest is taken out. |
-| Color | Click to add food coloring. |
+| Color | Click to add food coloring to the pool or a spill, from in it or above it. A drop never goes through the glass, and over bare table it colors nothing. |
 | Water | Hold to wet the paste around the pointer, or below it. |
 | Sponge | Hold to dry it. |
 
@@ -78,12 +78,16 @@ The proofs are about the simulation, and three gaps apply to all of them:
 - Proved: the page is told to gray out the button exactly when the paste is that even. If nothing is spilled, the gauge then has no line to show.
 - Only tested: that a press ticks nothing to try, the line's words, that the line shifts nothing, and that evened paste looks and jams alike. The odd millionth changes a threshold by a fortieth at most, and very rarely makes some grains a faint shade darker under See the grains.
 
+**Coloring stays on its own side of the glass, and changes nothing but the look.**
+- Proved: a drop colors only grains on the dropper's side, which is in the dish, to its left or to its right. It changes nothing else about any grain, and moves no hand or marble. Only a drop or Start over ever changes a grain's color.
+- Only tested: which side a place is on, that a drop colors the paste that it falls on, and that it colors nothing over bare table.
+
 **A marble bounces once, and then drowns.**
 - Proved: the paste throws a marble back up at most once, only when there's solid paste beside it, and never while it's drowned. A throw sends it upward at 15 grains a second or more. The tray never holds more than twelve.
 - Only tested, in both dishes: that a marble does bounce when it falls freely into a full, calm pool of the starting mix or the driest, telling that it has drowned, and that all twelve drown, even when they're dropped on one spot.
 - A marble may just sink in wetter paste, or if another marble or the hand breaks its fall. Marbles can also cut each other's bounces short, or knock each other up again, which isn't counted as a bounce.
 
-The rest is only tested: cracking and healing, the ladle, the ball, the coloring and the things to try. Drawing is checked by the colors at chosen places, so the shapes of the gloves, the jug and the sponge, the dotted line to the pointer, a wet grain's glint, the bubbles and the kitchen aren't checked. REVIEWS.md lists the bugs that a review has found.
+The rest is only tested: cracking and healing, the ladle, the ball, the things to try, strokes on a slow device, and the controls while a tool is held. Drawing is checked by the colors at chosen places, so the shapes of the gloves, the jug and the sponge, the dotted line to the pointer, a wet grain's glint, the bubbles and the kitchen aren't checked. REVIEWS.md lists the bugs that a review has found.
 
     stet prove --thorough && stet test --thorough    # the proofs and tests, with over 50 different frenzies
     slow/frenzies.sh                                 # 800 more, for after a change to the physics

@@ -158,7 +158,10 @@ test "a drop of coloring tints a spill that it's on or above, and never the pool
     tab.pointer_up()
     point(tab, 70, 20)
     wait(100ms)
-    expect sight(tab, 5, 72) == if y == 72.0 { :red } else { :water }
+
+    // The first drop is pink, and the second blue.
+    seen = color(tab, 5, 72)
+    expect if y == 72.0 { sight(tab, 5, 72) == :red } else { seen.b > 180 and seen.g < 130 and seen.r < 90 }
     expect [14.0, 16.0, 18.0].all(x => sight(tab, x, 70) == :liquid and sight(tab, x, 55) == :liquid)
   }
 }

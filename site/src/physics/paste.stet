@@ -3,7 +3,7 @@ import random
 import ./body { Body }
 import ./bonds { Bond }
 import ./cracks { Cracks }
-import ./dish { Dish, floor_y, grain_radius }
+import ./dish { Dish, Side, floor_y, grain_radius }
 import ./dye { Dye }
 import ./evening
 import ./grain { Grain, steps_per_tick }
@@ -162,11 +162,15 @@ fn respond(edit hardnesses: [Hardness], stresses: [Stress], wetnesses: [Wetness]
 }
 
 // A drop of coloring tints the grains that are already there, and adds none.
-pub fn Paste.stain(edit self, center: Vector, color: Dye) {
-  claim @grains.size == old @grains.size and @hardnesses == old @hardnesses
+pub fn Paste.stain(edit self, center: Vector, side: Side, color: Dye) {
+  claim @differs_only_in_color(old self)
+  claim every i, grain in @grains {
+    @dish.side_of(grain.position) == side or @dyes[i] == (old @dyes)[i]
+  }
 
   for i, grain in @grains {
-    if grain.position.is_within(stain_radius, center) { @dyes[i] = color }
+    is_reached = grain.position.is_within(stain_radius, center)
+    if is_reached and @dish.side_of(grain.position) == side { @dyes[i] = color }
   }
 }
 
@@ -281,6 +285,23 @@ pub fn Paste.surface_y(self, x: F64, discs: [Body]) -> F64 {
 
   // A full layer, 24 wide and 2 deep, has about 58 grains.
   floor_y - 2.0 * F64(layers.find_where(count => count < 20) else layers.size)
+}
+
+// The top of the spilled paste that a point is in or above, or none if it's over bare table. Only
+// the lowest heap counts, so a speck can't shelter the spill under it.
+pub fn Paste.spill_y(self, point: Vector) -> F64? {
+  below = @grains.map(grain => grain.position).filter(place => {
+    not @dish.is_under(place) and (place.x - point.x).abs() < 1.0 and place.y > point.y - 1.0
+  })
+
+  if below.any(place => place.is_within(1.0, point)) { return point.y }
+  levels = below.map(place => place.y).sorted()
+  var top = try levels.last()
+  for y in reverse levels {
+    if y > top - 2.0 { top = y }
+  }
+
+  top
 }
 
 pub fn Paste.is_solid_near(self, point: Vector, distance: F64) -> Bool {

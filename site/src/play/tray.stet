@@ -126,8 +126,14 @@ fn Tray.surface_y(self, x: F64) -> F64 { @paste.surface_y(x, @marbles.map(marble
 
 // A drop that's let go in the air lands on the paste below.
 fn Tray.drip(edit self, pointer: Vector) {
-  landing = Vector(pointer.x, max(pointer.y, @surface_y(pointer.x) + 3.0))
-  @paste.stain(@paste.dish.nearest_place_inside(landing, 1.0), @next_dye)
+  side = @paste.dish.side_of(pointer)
+  if side == :inside {
+    landing = Vector(pointer.x, max(pointer.y, @surface_y(pointer.x) + 3.0))
+    @paste.stain(@paste.dish.nearest_place_inside(landing, 1.0), side, @next_dye)
+  } else if @paste.spill_y(pointer) is some(y) {
+    @paste.stain(Vector(pointer.x, y), side, @next_dye)
+  }
+
   @next_dye = @next_dye.next()
 }
 

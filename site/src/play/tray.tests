@@ -239,6 +239,10 @@ test "a drop on the bare table colors nothing, and one above the pool still colo
   expect colored.size > 50 and colored.all(it => it.is_within(8.0, Vector(70.0, 54.0)))
 }
 
+fn is_in_path(place: Vector, x: F64, y: F64) -> Bool {
+  (place.x - x).abs() < 1.0 and place.y > y - 1.0
+}
+
 // The large dish's walls run from x = 9.4 to 11 and from 136 to 137.6, and the table is at y = 76.
 test "wherever a drop is let go, it colors the paste that it falls on, and none across the glass" {
   set_time_limit(120s)
@@ -248,14 +252,17 @@ test "wherever a drop is let go, it colors the paste that it falls on, and none 
     for y in [0.0, 37.0, 55.0, 68.0, 80.0] {
       var tray = copy spilled
       colored = tray.colored_by_drop(x, y)
-      is_over_spill = if side == :left { x < 9.4 } else { x > 137.6 }
-      if y > 76.0 or not (is_over_spill or 11.0 < x < 136.0) {
-        expect colored.is_empty()
-        continue
-      }
+      expect colored.all(
+        it => (11.0 < it.x < 136.0) == (11.0 < x < 136.0) and (it.x - x).abs() < 7.0
+      )
 
-      expect colored.all(it => (11.0 < it.x < 136.0) != is_over_spill and (it.x - x).abs() < 7.0)
-      expect colored.any(it => (it.x - x).abs() < 1.5 and it.y > y)
+      // The other side of the table may have caught a speck or two.
+      is_over_paste = tray.paste.grains.any(it => is_in_path(it.position, x, y))
+      expect if is_over_paste {
+        colored.any(it => is_in_path(it, x, y))
+      } else {
+        colored.is_empty()
+      }
     }
   }
 }
