@@ -24,18 +24,27 @@ Choose a tool, and use it with a mouse or a finger. Or Tab to the tray, where Sp
 
 While a tool is held, a click or a second finger's tap still works any control, once. Even it out, Wipe up and See the grains leave the tool held, even when they're grayed out. Start over, choosing another tool and tabbing away end the hold.
 
-Under 30 frames a second the paste goes into slow motion, but a stroke is still gentle or quick by the clock. The hand trails a gentle stroke, and a dot shows the pointer until it catches up. Letting go lifts it wherever it has got to. This holds down to 10 frames a second, and isn't promised below that.
+Under 30 frames a second the paste goes into slow motion, but a stroke is still gentle or quick by the clock. The hand trails a gentle stroke, and a dot shows the pointer until it catches up. Letting go lifts it wherever it has got to.
 
 ### Wetter and drier
 
 - Each grain has its own wetness, between a driest and a wettest limit, and takes it wherever it goes. The wetter it is, the more stress it takes to jam. In the driest paste a gentle finger still sinks. In the wettest no finger jams it, no punch cracks it, and a marble may sink with no bounce.
-- Water and Sponge work only while they're held. They push nothing. They reach 11 grains to each side, most strongly at the pointer, and from the air all the way down to the pool or to a spill. They don't reach through the glass. Twenty seconds of sweeping takes the large dish to either end of the gauge.
+- Water and Sponge work only while they're held. They push nothing. They reach 11 grains to each side, most strongly at the pointer, and from the air all the way down to the pool or to a spill. The dish's side walls stop them. Twenty seconds of sweeping takes the large dish to either end of the gauge.
 - Water spreads between touching grains, from wetter to drier: slowly at rest, and much sooner when stirred. Only Water, Sponge and Start over change the total.
 - Wetter paste is darker and glossier, and drier paste is duller. The gauge marks the mean of all the grains, spilled or not, and their range. It names the mean Dry, Thick, Just right, Thin or Runny, each of which has a fifth of the gauge.
 - The gauge's white bar is that range. When its ends have different words, a line under the gauge names them, as in "From Dry to Runny", and a screen reader gets it too. The line moves nothing as it comes and goes.
-- **Even it out**, under the gauge, brings all the paste that isn't counted as spilled to its own average wetness at once, even if it's in a ladle or in the air. It changes nothing else: not the spilled paste, the coloring, the marbles, a tool that's held or the things to try. It's grayed out while that paste is even. A spill that's wetter or drier still shows in the bar and the line, and can be evened out once it's wiped up.
+- **Even it out**, under the gauge, brings all the paste that isn't counted as spilled to its own average wetness at once, even if it's in a ladle or in the air. It changes nothing else: not the spilled paste, the coloring, the marbles, a tool that's held or the things to try. It's grayed out while that paste is even. A spill can be evened out once it's wiped up.
 - Water is counted in whole millionths of the gauge, and evening out keeps the total exactly. So when it doesn't divide, grains all through the dish get one millionth more than the rest. A difference that small counts as even, and has no bar or line, even if it falls right between two words.
 - "Make it too runny to jam" takes a quick finger stroke, at least ten grains long, through paste that's Thin or Runny. A stroke lasts until the finger lifts, or slows for a tenth of a second, however long it is. It's ticked then, if nothing near the finger turned solid anywhere along it. "Rescue it with the sponge" takes the gauge from Runny back to Just right. Start over is no rescue, and forgets that it was Runny.
+
+### Limits
+
+- Gentle and quick strokes are told apart from 10 frames a second up. Below that it isn't promised.
+- A spill that's wetter or drier keeps the range line up, and one that's heaped to the rim may light Even it out again. Wipe up first.
+- Water and Sponge reach the pool from under the dish. Only the side walls stop them.
+- The gentlest finger may jam a few grains of the driest paste.
+- High contrast may hide the two bars, though not their words.
+- A tool may stay down until every mouse button is up.
 
 ## The rules that it keeps
 
@@ -68,7 +77,7 @@ The proofs are about the simulation, and three gaps apply to all of them:
 **Only Water, Sponge and Start over change the total of water.**
 - Proved: nothing else changes the total at all. Water never lowers it, Sponge never raises it, and each stops when it's let go. No grain passes the driest or the wettest limit. A wipe changes no grain's wetness, and Start over puts every grain back to the starting mix.
 - Proved: spreading never makes a grain wetter than the wettest one was, or drier than the driest, and a grain with no bond keeps its own water. The amount that's to pass between two grains runs from the wetter to the drier, and is never more than evens them out.
-- Proved: adding or taking water moves no grain, and doesn't reach through the dish's side walls. That doesn't cover its bottom: from under the dish, Water and Sponge do reach the pool.
+- Proved: adding or taking water moves no grain, and doesn't reach through the dish's side walls.
 - Proved: the gauge is given the mean of all the grains, and the driest and the wettest of them.
 - Only tested: that the tools and the spreading do anything at all, how far and how quickly they work, which side of a wall a grain is on, and the gauge's words.
 
@@ -87,7 +96,7 @@ The proofs are about the simulation, and three gaps apply to all of them:
 - Only tested, in both dishes: that a marble does bounce when it falls freely into a full, calm pool of the starting mix or the driest, telling that it has drowned, and that all twelve drown, even when they're dropped on one spot.
 - A marble may just sink in wetter paste, or if another marble or the hand breaks its fall. Marbles can also cut each other's bounces short, or knock each other up again, which isn't counted as a bounce.
 
-The rest is only tested: cracking and healing, the ladle, the ball, the things to try, strokes on a slow device, and the controls while a tool is held. Drawing is checked by the colors at chosen places, so the shapes of the gloves, the jug and the sponge, the dotted line to the pointer, a wet grain's glint, the bubbles and the kitchen aren't checked. REVIEWS.md lists the bugs that a review has found.
+The rest is only tested: cracking and healing, the ladle, the ball, the things to try, strokes on a slow device, and the controls while a tool is held. Drawing is checked by the colors at chosen places, so the shapes of the gloves, the jug and the sponge, the dotted line to the pointer, a wet grain's glint, the bubbles and the kitchen aren't checked. REVIEWS.md has what past reviews tried and found.
 
     stet prove --thorough && stet test --thorough    # the proofs and tests, with over 50 different frenzies
     slow/frenzies.sh                                 # 800 more, for after a change to the physics

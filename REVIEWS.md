@@ -1,5 +1,7 @@
 # Reviews
 
+Nothing below is still open. The bugs are fixed, and each question has become a fix or one of the limits in README.md.
+
 ## 2027-01-09, of 6f99fd9
 
 Places are (x, y) in grains, from the picture's top left. The large dish's picture is 147 by 84, and its pool lies between y = 51 and 74. Each case below starts from a fresh large dish, and was seen in the built page in Chromium.
