@@ -161,8 +161,15 @@ test "a drop of coloring tints a spill that it's on or above, and never the pool
 
     // The first drop is pink, and the second blue.
     seen = color(tab, 5, 72)
-    expect if y == 72.0 { sight(tab, 5, 72) == :red } else { seen.b > 180 and seen.g < 130 and seen.r < 90 }
-    expect [14.0, 16.0, 18.0].all(x => sight(tab, x, 70) == :liquid and sight(tab, x, 55) == :liquid)
+    expect if y == 72.0 {
+      sight(tab, 5, 72) == :red
+    } else {
+      seen.b > 180 and seen.g < 130 and seen.r < 90
+    }
+
+    expect [14.0, 16.0, 18.0].all(
+      x => sight(tab, x, 70) == :liquid and sight(tab, x, 55) == :liquid
+    )
   }
 }
 

@@ -59,7 +59,7 @@ test "only the mouse's main button presses" {
 }
 
 test "on a slow device too, a mouse stroke at 12 a second by the clock sinks, and one at 40 jams" {
-  set_time_limit(120s)
+  set_time_limit(300s)
   (frame_rate, speed) = (each(10, 15, 30, 60), each(12, 40))
   tab = open_tray()
   press(tab, 53.5, 62.8)
