@@ -251,3 +251,47 @@ test "the close-up shows separate grains, which are pale only where they've jamm
   expect far.has(:liquid) and far.any(seen => seen != :liquid) and not far.has(:solid)
   expect near.has(:solid) and not near.has(:liquid)
 }
+
+test "a drop that misses uses up its color, and Start over goes back to pink" {
+  set_time_limit(120s)
+  tab = open_tray()
+  tab.click("Color")
+  for (x, y) in [(5.0, 72.0), (70.0, 30.0)] {
+    press(tab, x, y)
+    tab.pointer_up()
+  }
+
+  wait(100ms)
+  seen = color(tab, 70, 56)
+  expect seen.b > 180 and seen.g < 130 and seen.r < 90
+
+  tab.click("Start over")
+  press(tab, 70, 30)
+  tab.pointer_up()
+  wait(100ms)
+  expect sight(tab, 70, 56) == :red
+}
+
+test "only an upright window that's under 700 wide opens with the small dish" {
+  set_time_limit(120s)
+  (width, height, count) = each((699, 900, "1,680"), (700, 900, "3,500"), (640, 360, "3,500"))
+  tab = open_blank_tab()
+  tab.resize(width, height)
+  tab.visit("/")
+  wait(200ms)
+  expect tab.is_visible("{count} grains, always")
+}
+
+test "the dish stays the same when the window changes, even through Start over" {
+  set_time_limit(120s)
+  (first, later, count) =
+    each(((360, 740), (740, 360), "1,680"), ((1280, 800), (360, 740), "3,500"))
+  tab = open_blank_tab()
+  tab.resize(first.0, first.1)
+  tab.visit("/")
+  wait(200ms)
+  tab.resize(later.0, later.1)
+  tab.click("Start over")
+  wait(100ms)
+  expect tab.is_visible("{count} grains, always")
+}

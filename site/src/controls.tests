@@ -514,3 +514,73 @@ test "Start over ends a finger's hold, so that another can press before the firs
   wait(500ms)
   expect sight(tab, 40, 58) == :liquid and sight(tab, 100, 58) == :sunken_glove
 }
+
+// The dropper's pink drop hangs right at the pointer, and shows where that is.
+fn open_with_dropper_at(x: F64, y: F64) -> BrowserTab {
+  tab = open_tray()
+  pick_up(tab, "Color")
+  point(tab, x, y)
+  tab
+}
+
+test "opposite arrows cancel out, and a diagonal is no faster than a straight line" {
+  set_time_limit(120s)
+  tab = open_with_dropper_at(40, 30)
+  hold(tab, ["left", "right"], 1s)
+  expect sight(tab, 40, 30) == :red
+  hold(tab, ["right", "down"], 2s)
+  expect sight(tab, 57, 47) == :red and sight(tab, 64, 54) == :liquid
+}
+
+test "with Ctrl, Alt or Meta held, the arrows move nothing and Space presses nothing" {
+  set_time_limit(120s)
+  modifier = each("ctrl", "alt", "meta")
+  tab = open_with_dropper_at(40, 30)
+  hold(tab, [modifier, "right"], 1s)
+  hold(tab, [modifier, "space"], 200ms)
+  expect sight(tab, 40, 30) == :red and sight(tab, 40, 56) == :liquid
+
+  hold(tab, ["space"], 200ms)
+  expect sight(tab, 40, 56) == :red
+}
+
+test "the arrow keys don't move a hand that the mouse is holding" {
+  set_time_limit(120s)
+  tab = open_tray()
+  tab.focus(canvas())
+  press(tab, 40, 66)
+  hold(tab, ["right"], 1s)
+  expect tab.is_focused(canvas())
+  expect sight(tab, 40, 58) == :sunken_glove and sight(tab, 52, 58) == :liquid
+}
+
+test "a click on the heading leaves the keys in charge of a finger that Space is holding" {
+  set_time_limit(120s)
+  tab = open_tray()
+  tab.focus(canvas())
+  point(tab, 40, 66)
+  tab.key_down("space")
+  wait(500ms)
+  tab.click(css("h1"))
+  wait(100ms)
+  expect sight(tab, 40, 58) == :sunken_glove
+
+  hold(tab, ["right"], 1s)
+  wait(200ms)
+  expect sight(tab, 52, 58) == :sunken_glove and sight(tab, 40, 58) != :sunken_glove
+  tab.key_up("space")
+  wait(100ms)
+  expect sight(tab, 52, 58) == :glove
+}
+
+test "with no tool held, a click on Even it out leaves the focus, and one on Wipe up takes it" {
+  set_time_limit(120s)
+  tab = open_tray()
+  spill(tab)
+  wet_a_patch(tab)
+  tab.focus(canvas())
+  tab.click("Even it out")
+  expect tab.is_focused(canvas())
+  tab.click("Wipe up")
+  expect not tab.is_focused(canvas())
+}

@@ -216,3 +216,33 @@ test "the line that names the range shifts nothing, and goes when the player sta
   wait(100ms)
   expect range_words(tab) == "" and tab.is_disabled("Even it out")
 }
+
+test "Start over keeps the ticks, the tool and the close-up, and a reload keeps none of them" {
+  set_time_limit(120s)
+  tab = open_tray()
+  tab.click("Punch")
+  press(tab, 70, 30)
+  tab.pointer_up()
+  wait(2s)
+  tab.click("See the grains")
+  tab.click("Start over")
+  wait(100ms)
+  expect tab.texts(css("dd")) == ["3,500", "0", "0"]
+  expect tab.texts(css(".done")) == ["Crack it like plaster"]
+  expect tab.texts(css("[aria-pressed=true]")) == ["Punch"] and tab.is_checked("See the grains")
+
+  tab.reload()
+  wait(100ms)
+  expect tab.texts(css(".done")).is_empty() and tab.is_visible("0 of 9")
+  expect tab.texts(css("[aria-pressed=true]")) == ["Finger"]
+  expect not tab.is_checked("See the grains")
+}
+
+test "Water just outside the wall leaves the pool even, and just inside it doesn't" {
+  set_time_limit(120s)
+  tab = open_tray()
+  soak(tab, "Water", 9, 1500ms)
+  expect tab.is_disabled("Even it out")
+  soak(tab, "Water", 11, 1500ms)
+  expect tab.is_enabled("Even it out")
+}
