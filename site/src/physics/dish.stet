@@ -28,23 +28,33 @@ pub fn Dish.middle(self) -> F64 { @scene_width() / 2.0 }
 pub fn Dish.left(self) -> F64 { margin }
 pub fn Dish.right(self) -> F64 { @scene_width() - margin }
 
-// Whether a point is in the dish or above it.
-pub fn Dish.is_under(self, point: Vector) -> Bool {
-  @spans(point.x) and (point.y < rim_y or @is_inside_glass(point))
-}
+// There are three ways to ask which side of the glass a place is on. They agree on the pool and on
+// the open table, and differ on whether these two places count as being in the dish:
+//
+//                              In a wall's inner half   Below the dish
+//   side_of and is_spilled     yes                      no
+//   is_between_wall_middles    yes                      yes
+//   is_between_wall_faces      no                       yes
+//
+// Use the first, which follows the dish's real shape, unless your reason is one of those below.
 
-// The glass parts the scene into these. What's under the dish's bottom isn't inside it.
+// `inside` takes in the air above the dish. Everywhere else is to its left or its right.
 pub type Side = left | inside | right
 
 pub fn Dish.side_of(self, point: Vector) -> Side {
-  if @is_under(point) { :inside } else if point.x < @middle() { :left } else { :right }
+  if not @is_spilled(point) { :inside } else if point.x < @middle() { :left } else { :right }
 }
 
-// Whether x is between the middles of the two walls.
-pub fn Dish.spans(self, x: F64) -> Bool { (x - @middle()).abs() < @half_width() }
+// Whether paste at this point would be neither in the dish nor above it.
+pub fn Dish.is_spilled(self, point: Vector) -> Bool {
+  not (@is_between_wall_middles(point.x) and (point.y < rim_y or @is_inside_glass(point)))
+}
 
-// Whether the points are both over the dish, or both over the table.
-pub fn Dish.is_same_side(self, a: Vector, b: Vector) -> Bool { @spans(a.x) == @spans(b.x) }
+// Water and Sponge go by this, since they work at any height, and only the side walls stop them.
+pub fn Dish.is_between_wall_middles(self, x: F64) -> Bool { (x - @middle()).abs() < @half_width() }
+
+// Wipe up goes by this, since it also gathers grains that sit on the rim and aren't yet spilled.
+pub fn Dish.is_between_wall_faces(self, x: F64) -> Bool { @left() < x < @right() }
 
 // The nearest place to `point` where a grain is clear of the glass and the table, and within the
 // sides of the picture.

@@ -10,9 +10,7 @@ pub fn is_even(wetnesses: [Wetness], grains: [Grain], dish: Dish) -> Bool {
   require wetnesses.size == grains.size
   claim result == every i, a in grains {
     every j, b in grains {
-      if dish.is_under(a.position) and dish.is_under(b.position) {
-        wetnesses[i] <= wetnesses[j] + 1
-      }
+      dish.is_spilled(a.position) or dish.is_spilled(b.position) or wetnesses[i] <= wetnesses[j] + 1
     }
   }
 
@@ -20,10 +18,10 @@ pub fn is_even(wetnesses: [Wetness], grains: [Grain], dish: Dish) -> Bool {
   for i, grain in grains {
     invariant most <= least + 1
     invariant every j in 0..i {
-      if dish.is_under(grains[j].position) { least <= wetnesses[j] <= most }
+      dish.is_spilled(grains[j].position) or least <= wetnesses[j] <= most
     }
 
-    if not dish.is_under(grain.position) { continue }
+    if dish.is_spilled(grain.position) { continue }
     least = min(least, wetnesses[i])
     most = max(most, wetnesses[i])
     if not are_alike(least, most) { return false }
@@ -37,7 +35,7 @@ pub fn even_out(edit wetnesses: [Wetness], grains: [Grain], dish: Dish) {
   claim wetnesses.sum() == old wetnesses.sum()
   claim is_even(wetnesses, grains, dish)
   claim every i, grain in grains {
-    dish.is_under(grain.position) or wetnesses[i] == (old wetnesses)[i]
+    if dish.is_spilled(grain.position) { wetnesses[i] == (old wetnesses)[i] }
   }
 
   spec was = wetnesses
@@ -46,7 +44,7 @@ pub fn even_out(edit wetnesses: [Wetness], grains: [Grain], dish: Dish) {
     invariant count == count_in_dish(grains[..i], dish)
     invariant water == water_in_dish(was, grains[..i], dish) and water >= 0
 
-    if not dish.is_under(grain.position) { continue }
+    if dish.is_spilled(grain.position) { continue }
     count += 1
     water += wetnesses[i]
   }
@@ -57,7 +55,7 @@ pub fn even_out(edit wetnesses: [Wetness], grains: [Grain], dish: Dish) {
   for i, grain in grains {
     invariant carry >= 0 and (carry < count or carry == 0)
     invariant every j in 0..i {
-      if dish.is_under(grains[j].position) { 0 <= wetnesses[j] - water / count <= 1 }
+      dish.is_spilled(grains[j].position) or 0 <= wetnesses[j] - water / count <= 1
     }
 
     // What has been handed out and what's carried come to the average for each grain so far.
@@ -65,19 +63,19 @@ pub fn even_out(edit wetnesses: [Wetness], grains: [Grain], dish: Dish) {
       == water * count_in_dish(grains[..i], dish)
     invariant if count == 0 { wetnesses.sum() == was.sum() }
 
-    if not dish.is_under(grain.position) { continue }
+    if dish.is_spilled(grain.position) { continue }
     wetnesses[i] = (water + carry) / count
     carry = (water + carry) % count
   }
 }
 
 spec fn count_in_dish(grains: [Grain], dish: Dish) -> Int {
-  grains.count(grain => dish.is_under(grain.position))
+  grains.count(grain => not dish.is_spilled(grain.position))
 }
 
 spec fn water_in_dish(wetnesses: [Wetness], grains: [Grain], dish: Dish) -> Int {
   if grains.is_empty() or grains.size > wetnesses.size { return 0 }
   last = grains.size - 1
   water_in_dish(wetnesses, grains[..last], dish)
-    + if dish.is_under(grains[last].position) { wetnesses[last] } else { 0 }
+    + if dish.is_spilled(grains[last].position) { 0 } else { wetnesses[last] }
 }

@@ -6,15 +6,16 @@ fn kick_about(dish: Dish, start: Vector, kicks: [(i8, i8)]) {
   var grain = Grain { position: start }
   for (across, down) in kicks {
     for _ in 0..48 {
-      was_in = dish.is_under(grain.position)
+      was_in = not dish.is_spilled(grain.position)
       grain.velocity = Vector(F64(across), F64(down)) * 10.0
       grain.move(dish)
       place = grain.position
+      is_in = not dish.is_spilled(place)
 
       // Right over the middle of a wall, rounding decides which side a grain is on.
       is_tie = place.y < rim_y and [10.2, right_wall].any(wall => (place.x - wall).abs() < 1e-12)
-      expect is_tie or dish.is_under(place) == (10.2 < place.x < right_wall)
-      expect dish.is_under(place) == was_in or place.y < rim_y
+      expect is_tie or is_in == (10.2 < place.x < right_wall)
+      expect is_in == was_in or place.y < rim_y
       expect 0.0 < place.x < dish.scene_width() and place.y < if was_in { floor_y } else { 76.0 }
     }
   }

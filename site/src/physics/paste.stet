@@ -182,15 +182,17 @@ pub fn Paste.soak(edit self, top: Vector, bottom_y: F64, dose: i32) {
   claim if dose >= 0 { @water() >= old @water() }
   claim if dose <= 0 { @water() <= old @water() }
 
-  // It doesn't get through the glass.
+  // Water doesn't get through the side walls, though it does come up through the bottom.
   claim every i, grain in @grains {
-    @dish.is_same_side(grain.position, top) or @wetnesses[i] == (old @wetnesses)[i]
+    @dish.is_between_wall_middles(grain.position.x) == @dish.is_between_wall_middles(top.x)
+      or @wetnesses[i] == (old @wetnesses)[i]
   }
 
+  is_over_dish = @dish.is_between_wall_middles(top.x)
   for i, grain in @grains {
     nearest = Vector(top.x, min(bottom_y, max(top.y, grain.position.y)))
     share = soak_share(grain.position - nearest)
-    if share == 0 or not @dish.is_same_side(grain.position, top) { continue }
+    if share == 0 or @dish.is_between_wall_middles(grain.position.x) != is_over_dish { continue }
     @wetnesses[i] = (@wetnesses[i] + Int(dose) * share / 1000).clamp(driest, wettest)
   }
 }
@@ -206,7 +208,7 @@ pub fn Paste.even_out(edit self) {
   claim @differs_only_in_water(old self)
   claim @is_even() and @water() == old @water()
   claim every i, grain in @grains {
-    @dish.is_under(grain.position) or @wetnesses[i] == (old @wetnesses)[i]
+    if @dish.is_spilled(grain.position) { @wetnesses[i] == (old @wetnesses)[i] }
   }
 
   evening.even_out(edit @wetnesses, @grains, @dish)
@@ -224,16 +226,16 @@ pub fn Paste.wipe_up(edit self) {
 }
 
 fn gather(edit grains: [Grain], dish: Dish) {
-  claim every grain in grains { is_between_walls(grain, dish) }
+  claim every grain in grains { dish.is_between_wall_faces(grain.position.x) }
 
-  count = grains.count(grain => not is_between_walls(grain, dish))
+  count = grains.count(grain => not dish.is_between_wall_faces(grain.position.x))
   width = (count / dollop_rows).clamp(least_dollop_width, dish.inner_width - 2 * dollop_margin)
   bottom = room_overhead(grains, dish, F64(count.ceil_div(width)) * dollop_row_height)
   var gathered = 0
   for i in 0..grains.size {
-    invariant gathered >= 0 and every j in 0..i { is_between_walls(grains[j], dish) }
+    invariant gathered >= 0 and every j in 0..i { dish.is_between_wall_faces(grains[j].position.x) }
 
-    if is_between_walls(grains[i], dish) { continue }
+    if dish.is_between_wall_faces(grains[i].position.x) { continue }
     (row, column) = (gathered / width, gathered % width - width / 2)
     x = dish.middle() + F64(column) + 0.5 * F64(row % 2)
     grains[i] = Grain { position: Vector(x, bottom - F64(row) * dollop_row_height) }
@@ -241,15 +243,13 @@ fn gather(edit grains: [Grain], dish: Dish) {
   }
 }
 
-fn is_between_walls(grain: Grain, dish: Dish) -> Bool {
-  dish.left() < grain.position.x < dish.right()
-}
-
 // The bottom of the lowest gap above the picture where a dollop this tall would overlap nothing.
 // From any higher, it would land harder.
 fn room_overhead(grains: [Grain], dish: Dish, height: F64) -> F64 {
   var bottom = 0.0
-  levels = grains.filter(grain => is_between_walls(grain, dish)).map(grain => grain.position.y)
+  levels = grains
+    .filter(grain => dish.is_between_wall_faces(grain.position.x))
+    .map(grain => grain.position.y)
   for y in reverse levels.sorted() {
     if y > bottom - height - 2.0 { bottom = min(bottom, y - 2.0) }
   }
@@ -291,7 +291,7 @@ pub fn Paste.surface_y(self, x: F64, discs: [Body]) -> F64 {
 // the lowest heap counts, so a speck can't shelter the spill under it.
 pub fn Paste.spill_y(self, point: Vector) -> F64? {
   below = @grains.map(grain => grain.position).filter(place => {
-    not @dish.is_under(place) and (place.x - point.x).abs() < 1.0 and place.y > point.y - 1.0
+    @dish.is_spilled(place) and (place.x - point.x).abs() < 1.0 and place.y > point.y - 1.0
   })
 
   if below.any(place => place.is_within(1.0, point)) { return point.y }

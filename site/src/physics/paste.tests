@@ -51,7 +51,9 @@ test "fresh paste lies level and liquid in its dish" {
 
   expect paste.grains.size == if paste.dish == :small { 1680 } else { 3500 }
   expect paste.hardnesses.all(hardness => hardness == 0)
-  expect paste.grains.all(grain => paste.dish.is_under(grain.position) and grain.position.y > 49.0)
+  expect paste.grains.all(
+    grain => not paste.dish.is_spilled(grain.position) and grain.position.y > 49.0
+  )
 }
 
 test "a slow poke leaves the paste liquid" {
@@ -132,7 +134,9 @@ test "a spill of any size lands in the dish and melts, even with a drop still hi
   paste.rest(600)
 
   // The drop itself is fast enough to glance off the jammed pool, and make a new spill.
-  expect paste.grains[1..].all(grain => dish.is_under(grain.position) and grain.position.y > 38.0)
+  expect paste.grains[1..].all(
+    grain => not dish.is_spilled(grain.position) and grain.position.y > 38.0
+  )
   expect paste.hardnesses.all(hardness => hardness == 0)
 }
 

@@ -7,16 +7,16 @@ pub data Census { liquid: Int = 0, solid: Int = 0, spilled: Int = 0 }
 
 pub fn Census.of(paste: Paste) -> Census {
   claim result.liquid + result.solid + result.spilled == grain_count(paste.dish)
-  claim result.spilled == paste.grains.count(grain => not paste.dish.is_under(grain.position))
+  claim result.spilled == paste.grains.count(grain => paste.dish.is_spilled(grain.position))
   claim result.solid == range_list(0, paste.grains.size).count(i => is_solid_in_dish(paste, i))
 
   var liquid = 0, solid = 0, spilled = 0
   for i, grain in paste.grains {
     invariant liquid + solid + spilled == i
-    invariant spilled == paste.grains[..i].count(it => not paste.dish.is_under(it.position))
+    invariant spilled == paste.grains[..i].count(it => paste.dish.is_spilled(it.position))
     invariant solid == range_list(0, i).count(it => is_solid_in_dish(paste, it))
 
-    if not paste.dish.is_under(grain.position) {
+    if paste.dish.is_spilled(grain.position) {
       spilled += 1
     } else if is_solid(paste.hardnesses[i]) {
       solid += 1
@@ -30,7 +30,7 @@ pub fn Census.of(paste: Paste) -> Census {
 
 spec fn is_solid_in_dish(paste: Paste, i: Int) -> Bool {
   0 <= i < paste.grains.size
-    and paste.dish.is_under(paste.grains[i].position)
+    and not paste.dish.is_spilled(paste.grains[i].position)
     and is_solid(paste.hardnesses[i])
 }
 

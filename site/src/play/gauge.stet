@@ -46,7 +46,8 @@ pub fn Gauge.range_in_words(self) -> Text? {
 
 // With nothing spilled, a press of Even it out leaves no bar and no line.
 pub proof fn even_paste_has_no_range(paste: Paste) {
-  require paste.is_even() and every grain in paste.grains { paste.dish.is_under(grain.position) }
+  require paste.is_even()
+    and every grain in paste.grains { not paste.dish.is_spilled(grain.position) }
   claim Gauge.of(paste).wettest - Gauge.of(paste).driest <= 1
   claim Gauge.of(paste).range_in_words() is none
 }

@@ -23,7 +23,7 @@ pub fn Mixer.new(kind: Kind, pointer: Vector) -> Mixer {
 // Does one tick's work. From the air it reaches all the way down to `surface_y`, or beside the dish
 // to the table, so a stray drop can't shelter the paste under it.
 pub fn Mixer.work(edit self, pointer: Vector, surface_y: F64, edit paste: Paste) {
-  ground_y = if paste.dish.spans(pointer.x) { surface_y + dip } else { table_y }
+  ground_y = if paste.dish.is_between_wall_middles(pointer.x) { surface_y + dip } else { table_y }
   @aim = pointer
   @place = Vector(pointer.x, min(table_y, max(pointer.y, ground_y)))
   @ticks_held += 1

@@ -15,7 +15,7 @@ fn spilled(player: Player) -> Map<Int, Int> {
   var found = Map<Int, Int>()
   paste = player.tray.paste
   for i, grain in paste.grains {
-    if not paste.dish.is_under(grain.position) { found[i] = paste.wetnesses[i] }
+    if paste.dish.is_spilled(grain.position) { found[i] = paste.wetnesses[i] }
   }
 
   found

@@ -62,7 +62,9 @@ pub fn Tray.obey(edit self, command: Command) {
     identical(self, Tray { ..old self, paste: @paste })
       and @paste.differs_only_in_water(old @paste)
       and every i, grain in @paste.grains {
-        @paste.dish.is_under(grain.position) or @paste.wetnesses[i] == (old @paste.wetnesses)[i]
+        if @paste.dish.is_spilled(grain.position) {
+          @paste.wetnesses[i] == (old @paste.wetnesses)[i]
+        }
       }
   }
 
