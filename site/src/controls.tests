@@ -81,7 +81,7 @@ test "on a slow device too, a mouse stroke at 12 a second by the clock sinks, an
   }
 }
 
-test "on a slow device, a dot marks the pointer while the hand trails it" {
+test "on a slow device, a dot marks the pointer while the hand lags behind it" {
   set_time_limit(120s)
   tab = open_tray()
   tab.set_frame_rate(10)

@@ -30,7 +30,7 @@ pub data Surface {
 
 pub type Look = smooth(Surface) | grainy(CloseUp)
 
-pub data HandSight { pose: Pose, position: Vector, tilt: F64, aim: Vector, is_held_back: Bool }
+pub data HandSight { pose: Pose, position: Vector, tilt: F64, pointer: Vector, is_held_back: Bool }
 
 pub data MarbleSight { position: Vector, angle: F64, hue: Int }
 
@@ -105,10 +105,10 @@ export fn frame(engine: Engine, shows_grains: Bool) -> Frame {
 
 fn sight_of(hand: Hand) -> HandSight {
   HandSight {
-    pose: hand.pose,
+    pose: hand.pose(),
     position: hand.body.position,
-    tilt: hand.tilt,
-    aim: hand.aim,
+    tilt: hand.tilt(),
+    pointer: hand.pursuit.pointer,
     is_held_back: hand.is_held_back(),
   }
 }

@@ -28,7 +28,7 @@ fn Session.frame(edit self, place: Vector, speed: F64) {
   ticks = @pacer.ticks_for(milliseconds)
   @player.tray.advance(ticks, @pointer, slowdown: @pacer.slowdown)
   @most_solid = max(@most_solid, @player.tray.paste.solid_count())
-  @most_tilt = max(@most_tilt, @player.tray.hand?.tilt else 0.0)
+  @most_tilt = max(@most_tilt, @player.tray.hand?.tilt() else 0.0)
 }
 
 fn Session.move_to(edit self, place: Vector, speed: F64) {

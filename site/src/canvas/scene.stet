@@ -40,7 +40,7 @@ pub fn Easel.draw(self, frame: Frame, tool: Tool, pointer: Vector) {
   kitchen.draw_glass(@pen, @dish)
   if frame.mixer is some(mixer) { return draw_mixing(@pen, mixer) }
   match frame.hand {
-    some(hand) => if hand.is_held_back { draw_tether(@pen, hand.aim, hand.position) }
+    some(hand) => if hand.is_held_back { draw_tether(@pen, hand.pointer, hand.position) }
     none => @draw_waiting_tool(tool, pointer, frame)
   }
 }
@@ -113,12 +113,12 @@ fn Easel.draw_waiting_tool(self, tool: Tool, pointer: Vector, frame: Frame) {
 
 // The jug pours from the pointer, and the sponge goes down to the paste.
 fn draw_mixing(pen: Pen, mixer: Mixer) {
-  (aim, place, ticks) = (mixer.aim, mixer.place, mixer.ticks_held)
+  (pointer, place, ticks) = (mixer.pointer, mixer.place, mixer.ticks_held)
   match mixer.kind {
-    :jug => draw_at(pen, aim, 0.0, () => mixers.draw_pouring(pen, place.y - aim.y, ticks))
+    :jug => draw_at(pen, pointer, 0.0, () => mixers.draw_pouring(pen, place.y - pointer.y, ticks))
     :sponge => {
       draw_at(pen, place, 0.0, () => mixers.draw_soaking(pen, ticks))
-      if not aim.is_within(5.0, place) { draw_tether(pen, aim, place) }
+      if not pointer.is_within(5.0, place) { draw_tether(pen, pointer, place) }
     }
   }
 }

@@ -24,12 +24,12 @@ pub fn happening(tray: Tray) -> List<Feat> { Feat.all.filter(feat => feat.is_hap
 fn Feat.is_happening(self, tray: Tray) -> Bool {
   paste = tray.paste
   match self {
-    :sink => tray.hand is some(hand) and hand.pose == :finger and is_at_bottom(hand)
-    :jam => tray.hand is some(hand) and hand.pose == :finger and is_jamming(hand, paste)
+    :sink => tray.hand is some(hand) and hand.pose() == :finger and is_at_bottom(hand)
+    :jam => tray.hand is some(hand) and hand.pose() == :finger and is_jamming(hand, paste)
     :crack => paste.cracks.all.any(crack => crack.joints.size >= 6)
-    :pour => tray.hand is some(hand) and hand.tilt > 0.8
+    :pour => tray.hand is some(hand) and hand.tilt() > 0.8
     :ball => tray.hand is some(hand)
-      and hand.pose == :palm
+      and hand.pose() == :palm
       and hand.is_settled()
       and is_jamming(hand, paste)
     :drown => tray.marbles.any(marble => marble.bounces == 1 and marble.is_drowned(paste))
@@ -51,5 +51,5 @@ fn is_jamming(hand: Hand, paste: Paste) -> Bool {
     }
   }
 
-  hand.pace > 15.0 and solid > 100
+  hand.pursuit.pace > 15.0 and solid > 100
 }

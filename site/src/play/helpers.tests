@@ -26,8 +26,8 @@ pub fn Player.drag(edit self, x: F64, y: F64, seconds: F64) {
 }
 
 pub fn Player.wait(edit self, seconds: F64) {
-  aim = @tray.mixer?.aim else @tray.hand?.aim else Vector {}
-  @drag(aim.x, aim.y, seconds)
+  pointer = @tray.mixer?.pointer else @tray.hand?.pursuit.pointer else Vector {}
+  @drag(pointer.x, pointer.y, seconds)
 }
 
 // Holds a tool still, and lets go.
@@ -57,7 +57,7 @@ pub fn Player.stroke(edit self, speed: F64, y: F64 = 62.8) -> Int {
   @wait(3.0)
   var most_solid = 0
 
-  // The finger trails the pointer, so it gets another half second.
+  // The finger lags behind the pointer, so it gets another half second.
   for tick in 1..=(40.0 / speed * 120.0).to_int_clamped() + 60 {
     @tray.advance(1, Vector(start + min(40.0, speed * F64(tick) / 120.0), y))
     most_solid = max(most_solid, @tray.paste.solid_count())

@@ -2,7 +2,8 @@
 import ../physics/grain { tick_seconds }
 import ../physics/paste { Paste }
 import ./gauge { reading_of }
-import ./hand { Hand, quick_speed }
+import ./hand { Hand }
+import ./pursuit { quick_speed }
 
 // A stroke has to go this far through wetted paste. It's judged when it ends, since it may yet jam.
 const least_length = 10.0
@@ -28,9 +29,9 @@ pub fn Strokes.new() -> Strokes { Strokes {} }
 
 pub fn Strokes.tick(edit self, hand: Hand?, paste: Paste) {
   finger = hand else return @judge()
-  is_quick = finger.pace >= quick_speed
+  is_quick = finger.pursuit.pace >= quick_speed
   @ticks_left = if is_quick { ticks_to_end } else { @ticks_left - 1 }
-  if finger.pose != :finger or @ticks_left <= 0 { return @judge() }
+  if finger.pose() != :finger or @ticks_left <= 0 { return @judge() }
 
   speed = finger.body.velocity.length()
   if is_quick and speed >= quick_speed and is_in_wetted(finger, paste) {

@@ -107,10 +107,10 @@ fn Tray.press(edit self, tool: Tool, at: Vector) {
   match tool {
     :finger => {
       @strokes.judge()
-      @hand = Hand(:finger, at, @paste.dish)
+      @hand = Hand.pointing(at, @paste.dish)
     }
     :fist => @hand = Hand.punching(at, @surface_y(at.x), @paste.dish)
-    :ladle => @hand = Hand(:ladle, at, @paste.dish)
+    :ladle => @hand = Hand.scooping(at, @paste.dish)
     :palm => @hand = Hand.grabbing(at, @surface_y(at.x), @paste.dish)
     :marble => @drop_marble(at)
     :dropper => @drip(at)
@@ -158,7 +158,7 @@ pub fn Tray.advance(edit self, ticks: Int, pointer: Vector, slowdown: F64 = 1.0)
   claim @paste.water() <= old @paste.water() or @mixer?.kind == :jug
   claim @paste.water() >= old @paste.water() or @mixer?.kind == :sponge
 
-  start = @mixer?.aim else @hand?.aim else pointer
+  start = @mixer?.pointer else @hand?.pursuit.pointer else pointer
   for done in 0..ticks {
     @tick(start + (pointer - start) * (F64(done + 1) / F64(ticks)), slowdown)
   }

@@ -179,7 +179,7 @@ test "the tools still find the surface when there's a row of marbles on the bott
   // A ladle that's resting in the pool has nothing to pour.
   player.tray.obey(:press(:ladle, Vector(41.0, 54.0)))
   player.wait(1.0)
-  expect player.tray.hand?.tilt == 0.0
+  expect player.tray.hand?.tilt() == 0.0
 }
 
 test "both chores put a spill back, and only starting over takes out the coloring" {
