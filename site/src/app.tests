@@ -1,6 +1,6 @@
-import test_tabs { BrowserTab, open_blank_tab, wait }
+import test_tabs { wait }
 import ./helpers {
-  canvas, color, open_tray, pixels_per_unit, point, press, sight, sights_across, spill, tone,
+  color, open_tray, point, press, sight, sights_across, slide, spill, tone, touch, use_tool,
 }
 
 with test_tabs
@@ -30,14 +30,10 @@ test "a quick jab is stopped by a pale patch, which melts and lets the finger si
 
 test "a second finger neither steals the hand nor lifts it, and an interruption does lift it" {
   set_time_limit(120s)
-  tab = open_blank_tab()
-  tab.add_touch_screen()
-  tab.visit("/")
-  tab.set_frame_rate(30)
-  scale = pixels_per_unit(tab)
-  tab.finger_down(canvas(), 40.0 * scale, 66.0 * scale)
-  tab.finger_down(canvas(), 100.0 * scale, 66.0 * scale, finger: 2)
-  tab.finger_move(canvas(), 90.0 * scale, 66.0 * scale, finger: 2)
+  tab = open_tray(has_touch_screen: true)
+  touch(tab, 40, 66)
+  touch(tab, 100, 66, finger: 2)
+  slide(tab, 90, 66, finger: 2)
   tab.finger_up(finger: 2)
   wait(1s)
   expect sight(tab, 40, 58) == :sunken_glove and sight(tab, 90, 58) == :liquid
@@ -74,9 +70,7 @@ test "one click with the fist throws a whole punch" {
 test "a punch's cracks are drawn across the pale patch, until it melts" {
   set_time_limit(120s)
   tab = open_tray()
-  tab.click("Punch")
-  press(tab, 70, 20)
-  tab.pointer_up()
+  use_tool(tab, "Punch", 70, 20)
   wait(300ms)
   seen = sights_across(tab, 40, 100, 62)
   expect 3 <= seen.count(it => it == :crack) < seen.count(it => it == :solid) / 4
@@ -136,9 +130,7 @@ test "a marble waits over the pointer, and ends up deep in the paste under it" {
 test "a drop of coloring lands on the paste below it, until the player starts over" {
   set_time_limit(120s)
   tab = open_tray()
-  tab.click("Color")
-  press(tab, 50, 30)
-  tab.pointer_up()
+  use_tool(tab, "Color", 50, 30)
   wait(100ms)
   expect sight(tab, 50, 56) == :red and sight(tab, 60, 56) == :liquid
   expect tab.is_visible("3,500 grains, always")
@@ -152,10 +144,8 @@ test "a drop of coloring tints a spill that it's on or above, and never the pool
   tab = open_tray()
   spill(tab)
   wait(2s)
-  tab.click("Color")
   for y in [72.0, 20.0] {
-    press(tab, 5, y)
-    tab.pointer_up()
+    use_tool(tab, "Color", 5, y)
     point(tab, 70, 20)
     wait(100ms)
 
@@ -201,13 +191,7 @@ test "the sponge waits at the pointer, and goes down to the paste to soak" {
 test "a wetted end looks darker and a dried one duller, in the close-up too" {
   set_time_limit(120s)
   tab = open_tray()
-  for (tool, x) in [("Water", 22.0), ("Sponge", 122.0)] {
-    tab.click(tool)
-    press(tab, x, 62)
-    wait(2s)
-    tab.pointer_up()
-  }
-
+  for (tool, x) in [("Water", 22.0), ("Sponge", 122.0)] { use_tool(tab, tool, x, 62, held_for: 2s) }
   point(tab, 70, 20)
   for _ in 0..2 {
     wait(100ms)
@@ -222,9 +206,7 @@ test "a wetted end looks darker and a dried one duller, in the close-up too" {
 test "a drop of coloring shows in the close-up" {
   set_time_limit(120s)
   tab = open_tray()
-  tab.click("Color")
-  press(tab, 50, 62)
-  tab.pointer_up()
+  use_tool(tab, "Color", 50, 62)
   point(tab, 100, 20)
   tab.click("See the grains")
   wait(100ms)
@@ -255,12 +237,8 @@ test "the close-up shows separate grains, which are pale only where they've jamm
 test "a drop that misses uses up its color, and Start over goes back to pink" {
   set_time_limit(120s)
   tab = open_tray()
-  tab.click("Color")
-  for (x, y) in [(5.0, 72.0), (70.0, 30.0)] {
-    press(tab, x, y)
-    tab.pointer_up()
-  }
-
+  use_tool(tab, "Color", 5, 72)
+  use_tool(tab, "Color", 70, 30)
   wait(100ms)
   seen = color(tab, 70, 56)
   expect seen.b > 180 and seen.g < 130 and seen.r < 90
@@ -275,10 +253,7 @@ test "a drop that misses uses up its color, and Start over goes back to pink" {
 test "only an upright window that's under 700 wide opens with the small dish" {
   set_time_limit(120s)
   (width, height, count) = each((699, 900, "1,680"), (700, 900, "3,500"), (640, 360, "3,500"))
-  tab = open_blank_tab()
-  tab.resize(width, height)
-  tab.visit("/")
-  wait(200ms)
+  tab = open_tray(size: (width, height))
   expect tab.is_visible("{count} grains, always")
 }
 
@@ -286,10 +261,7 @@ test "the dish stays the same when the window changes, even through Start over" 
   set_time_limit(120s)
   (first, later, count) =
     each(((360, 740), (740, 360), "1,680"), ((1280, 800), (360, 740), "3,500"))
-  tab = open_blank_tab()
-  tab.resize(first.0, first.1)
-  tab.visit("/")
-  wait(200ms)
+  tab = open_tray(size: first)
   tab.resize(later.0, later.1)
   tab.click("Start over")
   wait(100ms)

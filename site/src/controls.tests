@@ -1,7 +1,7 @@
-import test_tabs { BrowserTab, becomes_true, css, open_blank_tab, wait }
+import test_tabs { BrowserTab, becomes_true, css, wait }
 import ./helpers {
-  canvas, color, figure, open_tray, pixels_per_unit, point, press, reading, sight, sights_across,
-  spill,
+  canvas, color, figure, hold_keys, open_tray, point, press, reading, sight, sights_across, spill,
+  touch, use_tool,
 }
 import ./play/feats { Feat }
 
@@ -11,12 +11,8 @@ with test_tabs
 
 test "the hand lifts when the window loses the focus, and the next press works" {
   set_time_limit(120s)
-  tab = open_blank_tab()
-  tab.add_touch_screen()
-  tab.visit("/")
-  tab.set_frame_rate(30)
-  scale = pixels_per_unit(tab)
-  tab.finger_down(canvas(), 40.0 * scale, 66.0 * scale)
+  tab = open_tray(has_touch_screen: true)
+  touch(tab, 40, 66)
   wait(500ms)
   expect sight(tab, 40, 58) == :sunken_glove
 
@@ -26,7 +22,7 @@ test "the hand lifts when the window loses the focus, and the next press works" 
   expect sight(tab, 40, 58) == :glove
 
   // The first finger's lifting is never reported.
-  tab.finger_down(canvas(), 100.0 * scale, 66.0 * scale, finger: 2)
+  touch(tab, 100, 66, finger: 2)
   wait(500ms)
   expect sight(tab, 100, 58) == :sunken_glove
 }
@@ -103,7 +99,7 @@ test "on a slow device, the arrow keys go in slow motion, and the hand keeps up 
   tab.focus(canvas())
   point(tab, 40, 30)
   tab.key_down("space")
-  hold(tab, ["shift", "right"], 1s)
+  hold_keys(tab, ["shift", "right"], 1s)
   wait(500ms)
   expect sight(tab, 70, 30) == :glove
 }
@@ -117,12 +113,6 @@ test "the keyboard alone can reach the tray and throw a punch" {
   tab.press("space")
   wait(300ms)
   expect tab.texts(css(".solid dd")) != ["0"]
-}
-
-fn hold(tab: BrowserTab, keys: [Str], time: Duration) {
-  for key in keys { tab.key_down(key) }
-  wait(time)
-  for key in keys { tab.key_up(key) }
 }
 
 // Holds Space and sweeps from side to side, until the gauge reads this word.
@@ -148,39 +138,39 @@ fn pick_up(tab: BrowserTab, button: Str) {
 // The pointer starts at (73.5, 44), just above the middle of the pool.
 fn do_by_keys(tab: BrowserTab, feat: Feat) {
   match feat {
-    :sink => hold(tab, ["space", "down"], 3s)
+    :sink => hold_keys(tab, ["space", "down"], 3s)
     :jam => {
-      hold(tab, ["down"], 1400ms)
-      hold(tab, ["space", "shift", "right"], 500ms)
+      hold_keys(tab, ["down"], 1400ms)
+      hold_keys(tab, ["space", "shift", "right"], 500ms)
     }
     :crack | :drown => tab.press("space")
     :pour => {
-      hold(tab, ["down"], 1200ms)
+      hold_keys(tab, ["down"], 1200ms)
       tab.key_down("space")
-      hold(tab, ["up"], 3s)
+      hold_keys(tab, ["up"], 3s)
     }
     :ball => {
       tab.key_down("space")
       for _ in 0..4 {
-        for arrow in ["right", "left"] { hold(tab, ["shift", arrow], 170ms) }
+        for arrow in ["right", "left"] { hold_keys(tab, ["shift", arrow], 170ms) }
       }
     }
     :mess => {
-      hold(tab, ["down"], 1200ms)
+      hold_keys(tab, ["down"], 1200ms)
       tab.key_down("space")
-      hold(tab, ["up"], 3s)
-      hold(tab, ["shift", "left"], 500ms)
+      hold_keys(tab, ["up"], 3s)
+      hold_keys(tab, ["shift", "left"], 500ms)
       tab.key_up("space")
     }
     :slide => {
       for _ in 0..3 {
-        hold(tab, ["space"], 1200ms)
-        hold(tab, ["space", "left"], 1s)
+        hold_keys(tab, ["space"], 1200ms)
+        hold_keys(tab, ["space", "left"], 1s)
       }
 
       pick_up(tab, "Finger")
-      hold(tab, ["shift", "down"], 200ms)
-      hold(tab, ["space", "shift", "right"], 333ms)
+      hold_keys(tab, ["shift", "down"], 200ms)
+      hold_keys(tab, ["space", "shift", "right"], 333ms)
     }
     :rescue => {
       pick_up(tab, "Water")
@@ -207,8 +197,8 @@ test "the plain arrow keys carry a full ladle, which pours only once they're let
   point(tab, 30, 60)
   tab.key_down("space")
   wait(1s)
-  hold(tab, ["up"], 2917ms)
-  hold(tab, ["right"], 2083ms)
+  hold_keys(tab, ["up"], 2917ms)
+  hold_keys(tab, ["right"], 2083ms)
   expect tab.is_visible("0 of 9")
   expect [50.0, 55.0, 60.0].all(x => sight(tab, x, 28) == :liquid)
 
@@ -223,24 +213,16 @@ test "starting over is no rescue, and nor is a dab of the sponge afterward" {
   pick_up(tab, "Water")
   sweep_until(tab, "Runny")
   tab.click("Start over")
-  tab.click("Sponge")
-  press(tab, 70, 60)
-  wait(200ms)
-  tab.pointer_up()
+  use_tool(tab, "Sponge", 70, 60, held_for: 200ms)
   expect reading(tab) == "Just right" and tab.is_visible("0 of 9")
 }
 
 test "Water and Sponge work by touch" {
   set_time_limit(120s)
-  tab = open_blank_tab()
-  tab.add_touch_screen()
-  tab.resize(360, 740)
-  tab.visit("/")
-  tab.set_frame_rate(30)
-  scale = pixels_per_unit(tab)
+  tab = open_tray(size: (360, 740), has_touch_screen: true)
   for (tool, word) in [("Water", "Thin"), ("Sponge", "Just right")] {
     tab.tap(tool)
-    tab.finger_down(canvas(), 41.0 * scale, 60.0 * scale)
+    touch(tab, 41, 60)
     expect becomes_true(2s, () => reading(tab) == word)
     tab.finger_up()
   }
@@ -250,7 +232,7 @@ test "keys that are still down when the focus leaves the tray are let go" {
   set_time_limit(120s)
   tab = open_tray()
   tab.focus(canvas())
-  hold(tab, ["shift", "down"], 233ms)
+  hold_keys(tab, ["shift", "down"], 233ms)
   tab.key_down("space")
   wait(500ms)
   expect sight(tab, 73.5, 58) == :sunken_glove
@@ -284,25 +266,17 @@ test "the arrow keys stop at the picture's edge, and are explained once the tray
   tab.press("tab")
   tab.press("tab")
   expect tab.is_visible(css("#keys"))
-  hold(tab, ["shift", "left"], 2s)
-  hold(tab, ["right"], 2500ms)
+  hold_keys(tab, ["shift", "left"], 2s)
+  hold_keys(tab, ["right"], 2500ms)
   expect sight(tab, 30, 40) == :glove
-}
-
-// Leaves a wet patch at the right, and chooses the finger again.
-fn wet_a_patch(tab: BrowserTab) {
-  tab.click("Water")
-  press(tab, 120, 62)
-  wait(300ms)
-  tab.pointer_up()
-  tab.click("Finger")
-  expect tab.is_enabled("Even it out")
 }
 
 test "a click on Even it out doesn't lift a hand that the space bar is holding down" {
   set_time_limit(120s)
   tab = open_tray()
-  wet_a_patch(tab)
+  use_tool(tab, "Water", 120, 62, held_for: 300ms)
+  tab.click("Finger")
+  expect tab.is_enabled("Even it out")
   tab.focus(canvas())
   point(tab, 40, 66)
   tab.key_down("space")
@@ -315,20 +289,13 @@ test "a click on Even it out doesn't lift a hand that the space bar is holding d
   expect sight(tab, 40, 58) == :glove
 }
 
-fn open_touch_screen() -> BrowserTab {
-  tab = open_blank_tab()
-  tab.add_touch_screen()
-  tab.visit("/")
-  tab.set_frame_rate(30)
-  tab
-}
-
 test "a second finger can press Even it out while the first stays in the paste" {
   set_time_limit(120s)
-  tab = open_touch_screen()
-  wet_a_patch(tab)
-  scale = pixels_per_unit(tab)
-  tab.finger_down(canvas(), 40.0 * scale, 66.0 * scale)
+  tab = open_tray(has_touch_screen: true)
+  use_tool(tab, "Water", 120, 62, held_for: 300ms)
+  tab.click("Finger")
+  expect tab.is_enabled("Even it out")
+  touch(tab, 40, 66)
   wait(500ms)
 
   // One that slides off the button has changed its mind.
@@ -359,7 +326,9 @@ test "the space bar keeps a finger down through double clicks on the chores, and
   set_time_limit(120s)
   tab = open_tray()
   spill(tab)
-  wet_a_patch(tab)
+  use_tool(tab, "Water", 120, 62, held_for: 300ms)
+  tab.click("Finger")
+  expect tab.is_enabled("Even it out")
   tab.focus(canvas())
   point(tab, 40, 66)
   tab.key_down("space")
@@ -374,7 +343,7 @@ test "the space bar keeps a finger down through double clicks on the chores, and
 
   click_over(tab, "See the grains")
   tab.key_repeat("space")
-  hold(tab, ["right"], 1s)
+  hold_keys(tab, ["right"], 1s)
   expect tab.bounding_box(canvas()).y == top and figure(tab, "spilled") == 0
 
   // In the close-up, grains are drawn over a finger that's down.
@@ -393,10 +362,9 @@ fn tap_over(tab: BrowserTab, control: Str) {
 
 test "a second finger wipes up, switches the view and chooses a tool, which ends the hold" {
   set_time_limit(120s)
-  tab = open_touch_screen()
+  tab = open_tray(has_touch_screen: true)
   spill(tab)
-  scale = pixels_per_unit(tab)
-  tab.finger_down(canvas(), 40.0 * scale, 66.0 * scale)
+  touch(tab, 40, 66)
   wait(500ms)
   tap_over(tab, "Wipe up")
   expect figure(tab, "spilled") == 0
@@ -418,7 +386,6 @@ test "a second finger wipes up, switches the view and chooses a tool, which ends
 type Hands = space_and_mouse | space_and_finger | mouse_and_finger | finger_and_mouse | two_fingers
 
 fn Hands.take_hold(self, tab: BrowserTab, x: F64, y: F64) {
-  scale = pixels_per_unit(tab)
   match self {
     :space_and_mouse | :space_and_finger => {
       tab.focus(canvas())
@@ -426,7 +393,7 @@ fn Hands.take_hold(self, tab: BrowserTab, x: F64, y: F64) {
       tab.key_down("space")
     }
     :mouse_and_finger => press(tab, x, y)
-    :finger_and_mouse | :two_fingers => tab.finger_down(canvas(), x * scale, y * scale)
+    :finger_and_mouse | :two_fingers => touch(tab, x, y)
   }
 }
 
@@ -453,11 +420,11 @@ test "however a tool is held, each control does its job once, and only some end 
   set_time_limit(120s)
   hands = each(Hands.all)
   (ender, chosen) = each(("Start over", "Water"), ("Punch", "Punch"), ("Roll a firm ball", "Roll"))
-  tab = open_touch_screen()
-  wet_a_patch(tab)
+  tab = open_tray(has_touch_screen: true)
+  use_tool(tab, "Water", 120, 62, held_for: 300ms)
+  expect tab.is_enabled("Even it out")
 
   // Over the bare table, the jug's stream shows that it's held, and wets nothing.
-  tab.click("Water")
   hands.take_hold(tab, 5, 25)
   var is_held = true, is_close_up = false
   for control in [
@@ -486,12 +453,11 @@ type Tap = plain | slid_off | outlasting_the_hold | begun_before_the_hold
 test "a tap beside another finger counts once whichever lands or lifts first, unless it slides off" {
   set_time_limit(120s)
   tap = each(Tap.all)
-  tab = open_touch_screen()
-  wait(100ms)
+  tab = open_tray(has_touch_screen: true)
   for control in ["See the grains", "Punch"] {
-    if tap != :begun_before_the_hold { tab.finger_down(canvas(), 50.0, 50.0) }
+    if tap != :begun_before_the_hold { touch(tab, 7, 7) }
     tab.finger_down(control, 10.0, 10.0, finger: 2)
-    if tap == :begun_before_the_hold { tab.finger_down(canvas(), 50.0, 50.0) }
+    if tap == :begun_before_the_hold { touch(tab, 7, 7) }
     if tap == :slid_off { tab.finger_move(control, 10.0, 80.0, finger: 2) }
     if tap == :outlasting_the_hold { tab.finger_up() }
     tab.finger_up(finger: 2)
@@ -506,11 +472,10 @@ test "a tap beside another finger counts once whichever lands or lifts first, un
 
 test "Start over ends a finger's hold, so that another can press before the first has lifted" {
   set_time_limit(120s)
-  tab = open_touch_screen()
-  scale = pixels_per_unit(tab)
-  tab.finger_down(canvas(), 40.0 * scale, 66.0 * scale)
+  tab = open_tray(has_touch_screen: true)
+  touch(tab, 40, 66)
   tap_over(tab, "Start over")
-  tab.finger_down(canvas(), 100.0 * scale, 66.0 * scale, finger: 2)
+  touch(tab, 100, 66, finger: 2)
   wait(500ms)
   expect sight(tab, 40, 58) == :liquid and sight(tab, 100, 58) == :sunken_glove
 }
@@ -526,9 +491,9 @@ fn open_with_dropper_at(x: F64, y: F64) -> BrowserTab {
 test "opposite arrows cancel out, and a diagonal is no faster than a straight line" {
   set_time_limit(120s)
   tab = open_with_dropper_at(40, 30)
-  hold(tab, ["left", "right"], 1s)
+  hold_keys(tab, ["left", "right"], 1s)
   expect sight(tab, 40, 30) == :red
-  hold(tab, ["right", "down"], 2s)
+  hold_keys(tab, ["right", "down"], 2s)
   expect sight(tab, 57, 47) == :red and sight(tab, 64, 54) == :liquid
 }
 
@@ -536,11 +501,11 @@ test "with Ctrl, Alt or Meta held, the arrows move nothing and Space presses not
   set_time_limit(120s)
   modifier = each("ctrl", "alt", "meta")
   tab = open_with_dropper_at(40, 30)
-  hold(tab, [modifier, "right"], 1s)
-  hold(tab, [modifier, "space"], 200ms)
+  hold_keys(tab, [modifier, "right"], 1s)
+  hold_keys(tab, [modifier, "space"], 200ms)
   expect sight(tab, 40, 30) == :red and sight(tab, 40, 56) == :liquid
 
-  hold(tab, ["space"], 200ms)
+  hold_keys(tab, ["space"], 200ms)
   expect sight(tab, 40, 56) == :red
 }
 
@@ -549,7 +514,7 @@ test "the arrow keys don't move a hand that the mouse is holding" {
   tab = open_tray()
   tab.focus(canvas())
   press(tab, 40, 66)
-  hold(tab, ["right"], 1s)
+  hold_keys(tab, ["right"], 1s)
   expect tab.is_focused(canvas())
   expect sight(tab, 40, 58) == :sunken_glove and sight(tab, 52, 58) == :liquid
 }
@@ -565,7 +530,7 @@ test "a click on the heading leaves the keys in charge of a finger that Space is
   wait(100ms)
   expect sight(tab, 40, 58) == :sunken_glove
 
-  hold(tab, ["right"], 1s)
+  hold_keys(tab, ["right"], 1s)
   wait(200ms)
   expect sight(tab, 52, 58) == :sunken_glove and sight(tab, 40, 58) != :sunken_glove
   tab.key_up("space")
@@ -577,7 +542,7 @@ test "with no tool held, a click on Even it out leaves the focus, and one on Wip
   set_time_limit(120s)
   tab = open_tray()
   spill(tab)
-  wet_a_patch(tab)
+  use_tool(tab, "Water", 120, 62, held_for: 300ms)
   tab.focus(canvas())
   tab.click("Even it out")
   expect tab.is_focused(canvas())

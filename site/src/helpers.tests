@@ -1,18 +1,23 @@
 // Steps for the page's tests. Places are in the scene's units. On a wide screen the scene is 147
 // across, the surface is near y = 51, and the floor is at y = 74.4.
-import test_tabs { BrowserTab, TestColor, css, open_tab, wait }
+import test_tabs { BrowserTab, TestColor, css, open_blank_tab, wait }
 
 pub fn canvas() -> Text { css("canvas") }
 
-// Half the frames give the same ticks, and are quicker to test.
-pub fn open_tray() -> BrowserTab {
-  tab = open_tab("/")
+// `size` is the window's, in pixels.
+pub fn open_tray(size: (Int, Int)? = none, has_touch_screen: Bool = false) -> BrowserTab {
+  tab = open_blank_tab()
+  if has_touch_screen { tab.add_touch_screen() }
+  if size is some((width, height)) { tab.resize(width, height) }
+  tab.visit("/")
+
+  // Half the frames give the same ticks, and are quicker to test.
   tab.set_frame_rate(30)
   wait(200ms)
   tab
 }
 
-pub fn pixels_per_unit(tab: BrowserTab) -> F64 { tab.bounding_box(canvas()).height / 84.0 }
+fn pixels_per_unit(tab: BrowserTab) -> F64 { tab.bounding_box(canvas()).height / 84.0 }
 
 pub fn point(tab: BrowserTab, x: F64, y: F64) {
   scale = pixels_per_unit(tab)
@@ -22,6 +27,30 @@ pub fn point(tab: BrowserTab, x: F64, y: F64) {
 pub fn press(tab: BrowserTab, x: F64, y: F64) {
   point(tab, x, y)
   tab.pointer_down()
+}
+
+// Chooses a tool, holds it still with the mouse, and lets go. With no time given, that's a click.
+pub fn use_tool(tab: BrowserTab, tool: Str, x: F64, y: F64, held_for: Duration = 0s) {
+  tab.click(tool)
+  press(tab, x, y)
+  wait(held_for)
+  tab.pointer_up()
+}
+
+pub fn touch(tab: BrowserTab, x: F64, y: F64, finger: Int = 1) {
+  scale = pixels_per_unit(tab)
+  tab.finger_down(canvas(), x * scale, y * scale, finger: finger)
+}
+
+pub fn slide(tab: BrowserTab, x: F64, y: F64, finger: Int = 1) {
+  scale = pixels_per_unit(tab)
+  tab.finger_move(canvas(), x * scale, y * scale, finger: finger)
+}
+
+pub fn hold_keys(tab: BrowserTab, keys: [Str], time: Duration) {
+  for key in keys { tab.key_down(key) }
+  wait(time)
+  for key in keys { tab.key_up(key) }
 }
 
 pub fn color(tab: BrowserTab, x: F64, y: F64) -> TestColor {

@@ -1,5 +1,5 @@
-import test_tabs { BrowserTab, css, open_blank_tab, wait }
-import ./helpers { figure, open_tray, point, press, reading, sights_across, tone }
+import test_tabs { BrowserTab, css, wait }
+import ./helpers { figure, open_tray, point, press, reading, sights_across, tone, use_tool }
 
 with test_tabs
 
@@ -16,9 +16,7 @@ test "a punch moves grains from liquid to solid and back, and the total stays pu
   set_time_limit(120s)
   tab = open_tray()
   expect tab.texts(css("dd")) == ["3,500", "0", "0"] and tab.is_disabled("Wipe up")
-  tab.click("Punch")
-  press(tab, 70, 30)
-  tab.pointer_up()
+  use_tool(tab, "Punch", 70, 30)
   wait(300ms)
   expect 400 < figure(tab, "solid") and figure(tab, "liquid") == 3500 - figure(tab, "solid")
   expect tab.is_visible("3,500 grains, always") and is_bar_to_scale(tab, 3500)
@@ -40,15 +38,9 @@ test "the gauge marks the mean and the range, and names the mean, until the play
   tab = open_tray()
   expect reading(tab) == "Just right" and marks(tab) == [50, 50, 50]
   (tool, word) = each(("Water", "Thin"), ("Sponge", "Thick"))
-  tab.click(tool)
 
   // Each of these takes a little under a sixth of the paste to its limit.
-  for x in [30.0, 55.0] {
-    press(tab, x, 62)
-    wait(1500ms)
-    tab.pointer_up()
-  }
-
+  for x in [30.0, 55.0] { use_tool(tab, tool, x, 62, held_for: 1500ms) }
   wait(100ms)
   [low, mean, high] = marks(tab) else panic("there are three")
   expect (low, high) == if tool == "Water" { (50, 100) } else { (0, 50) }
@@ -62,17 +54,11 @@ test "the gauge marks the mean and the range, and names the mean, until the play
 
 test "on a phone the small dish fits, and paste that's flung out of it can be wiped up" {
   set_time_limit(120s)
-  tab = open_blank_tab()
-  tab.resize(390, 800)
-  tab.visit("/")
-  tab.set_frame_rate(30)
-  wait(100ms)
+  tab = open_tray(size: (390, 800))
   expect not tab.overflows_horizontally(css("html"))
 
   // This coloring is still there after the wipe.
-  tab.click("Color")
-  press(tab, 55, 70)
-  tab.pointer_up()
+  use_tool(tab, "Color", 55, 70)
   tab.click("Roll")
   press(tab, 25, 20)
   wait(1s)
@@ -101,18 +87,16 @@ test "a thing to try picks up its tool, and is ticked only once it has really be
 }
 
 test "the picture and every tool fit on a phone that's held sideways" {
-  tab = open_blank_tab()
-  tab.resize(800, 380)
-  tab.visit("/")
+  set_time_limit(120s)
+  tab = open_tray(size: (800, 380))
   boxes = tab.bounding_boxes(css("canvas, .tools button"))
   expect boxes.size == 9 and boxes.all(box => box.y + box.height <= 380.0)
 }
 
 test "all eight tools are easy to hit and to read, with no sideways scrolling" {
+  set_time_limit(120s)
   (width, height) = each((360, 740), (520, 800), (720, 900), (1000, 560), (1400, 900))
-  tab = open_blank_tab()
-  tab.resize(width, height)
-  tab.visit("/")
+  tab = open_tray(size: (width, height))
   boxes = tab.bounding_boxes(css(".tools button"))
   expect boxes.size == 8 and boxes.all(box => box.width >= 52.0 and box.height >= 44.0)
   expect boxes.all(box => box.x + box.width <= F64(width) and box.y + box.height <= F64(height))
@@ -120,33 +104,16 @@ test "all eight tools are easy to hit and to read, with no sideways scrolling" {
   expect not tab.overflows_horizontally(css(".tools button", text: "Sponge"))
 }
 
-fn soak(tab: BrowserTab, tool: Str, x: F64, time: Duration) {
-  tab.click(tool)
-  press(tab, x, 62)
-  wait(time)
-  tab.pointer_up()
-  wait(100ms)
-}
-
 fn range_words(tab: BrowserTab) -> Text { tab.texts(css(".range-words")).join("") }
-
-fn open_phone() -> BrowserTab {
-  tab = open_blank_tab()
-  tab.add_touch_screen()
-  tab.resize(360, 740)
-  tab.visit("/")
-  tab.set_frame_rate(30)
-  wait(200ms)
-  tab
-}
 
 test "one press makes a dry end and a wet end look alike, and leaves the coloring" {
   set_time_limit(120s)
   tab = open_tray()
   expect tab.is_disabled("Even it out") and range_words(tab) == ""
-  soak(tab, "Sponge", 22, 2s)
-  soak(tab, "Water", 125, 2s)
-  soak(tab, "Color", 70, 100ms)
+  use_tool(tab, "Sponge", 22, 62, held_for: 2s)
+  use_tool(tab, "Water", 125, 62, held_for: 2s)
+  use_tool(tab, "Color", 70, 62, held_for: 100ms)
+  wait(100ms)
   expect reading(tab) == "Just right" and marks(tab) == [0, 50, 100]
   expect range_words(tab) == "From Dry to Runny"
   expect tone(tab, 122).0 < tone(tab, 19).0 - 15
@@ -168,7 +135,8 @@ test "one press makes a dry end and a wet end look alike, and leaves the colorin
 test "the keys reach Even it out, which ticks nothing, and go on from there" {
   set_time_limit(120s)
   tab = open_tray()
-  for x in [22.0, 44.0] { soak(tab, "Water", x, 1500ms) }
+  for x in [22.0, 44.0] { use_tool(tab, "Water", x, 62, held_for: 1500ms) }
+  wait(100ms)
   expect reading(tab) == "Thin" and range_words(tab) == "From Just right to Runny"
   tab.focus("Sponge")
   tab.press("tab")
@@ -183,11 +151,12 @@ test "the keys reach Even it out, which ticks nothing, and go on from there" {
 
 test "on a phone, Even it out is under the gauge and easy to tap" {
   set_time_limit(120s)
-  tab = open_phone()
+  tab = open_tray(size: (360, 740), has_touch_screen: true)
   (box, gauge) = (tab.bounding_box("Even it out"), tab.bounding_box(css(".gauge")))
   expect box.width >= 200.0 and box.height >= 44.0 and box.y > gauge.y + gauge.height
   expect box.x + box.width <= 360.0 and not tab.overflows_horizontally(css("html"))
-  soak(tab, "Water", 20, 500ms)
+  use_tool(tab, "Water", 20, 62, held_for: 500ms)
+  wait(100ms)
   expect tab.is_enabled("Even it out")
   tab.tap("Even it out")
   wait(100ms)
@@ -197,15 +166,13 @@ test "on a phone, Even it out is under the gauge and easy to tap" {
 test "the line that names the range shifts nothing, and goes when the player starts over" {
   set_time_limit(120s)
   (width, height) = each((360, 740), (600, 900), (800, 380), (1400, 1000))
-  tab = open_blank_tab()
-  tab.resize(width, height)
-  tab.visit("/")
-  tab.set_frame_rate(30)
+  tab = open_tray(size: (width, height))
   tab.click("Water")
   parts = css("canvas, button")
   before = tab.bounding_boxes(parts)
 
-  soak(tab, "Water", 18, 2s)
+  use_tool(tab, "Water", 18, 62, held_for: 2s)
+  wait(100ms)
   expect range_words(tab) == "From Just right to Runny" and tab.is_enabled("Even it out")
   expect tab.bounding_boxes(parts) == before and not tab.overflows_horizontally(css(".mix"))
 
@@ -220,9 +187,7 @@ test "the line that names the range shifts nothing, and goes when the player sta
 test "Start over keeps the ticks, the tool and the close-up, and a reload keeps none of them" {
   set_time_limit(120s)
   tab = open_tray()
-  tab.click("Punch")
-  press(tab, 70, 30)
-  tab.pointer_up()
+  use_tool(tab, "Punch", 70, 30)
   wait(2s)
   tab.click("See the grains")
   tab.click("Start over")
@@ -241,8 +206,10 @@ test "Start over keeps the ticks, the tool and the close-up, and a reload keeps 
 test "Water just outside the wall leaves the pool even, and just inside it doesn't" {
   set_time_limit(120s)
   tab = open_tray()
-  soak(tab, "Water", 9, 1500ms)
+  use_tool(tab, "Water", 9, 62, held_for: 1500ms)
+  wait(100ms)
   expect tab.is_disabled("Even it out")
-  soak(tab, "Water", 11, 1500ms)
+  use_tool(tab, "Water", 11, 62, held_for: 1500ms)
+  wait(100ms)
   expect tab.is_enabled("Even it out")
 }
