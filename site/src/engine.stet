@@ -50,7 +50,7 @@ pub data Frame {
 export fn start(dish: Dish) -> Engine {
   claim result.tray.paste.grains.size == grain_count(dish)
 
-  Engine { tray: Tray(dish) }
+  Engine { tray: Tray(Paste(dish)) }
 }
 
 export fn advance(

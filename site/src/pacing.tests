@@ -88,7 +88,7 @@ test "on any device, a ladle that's carried gently arrives full, and only then t
   speed = 5.0 + 7.0 * rng.float()
   for place in [Vector(30.0, 25.0), Vector(55.0, 25.0)] { session.move_to(place, speed) }
   expect session.catches_up() and session.most_tilt == 0.0
-  expect session.player.grains_in_ladle() > 100
+  expect session.player.grains_near_hand(9.0) > 100
 
   for _ in 0..30 { session.frame(session.pointer, 0.0) }
   expect session.most_tilt > 0.0

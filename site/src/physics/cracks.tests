@@ -1,8 +1,8 @@
 import ../play/helpers { Player }
 
 test "a punch cracks the paste without losing a grain, and the cracks heal" {
-  var player = Player.pressing(:fist, 41.0, 40.0)
-  player.tray.obey(:release)
+  var player = Player()
+  player.use_tool(:fist, 41.0, 40.0)
   player.wait(0.3)
   paste = player.tray.paste
   expect paste.cracks.all.count(crack => crack.joints.size >= 5) >= 2

@@ -14,17 +14,11 @@ fn rolled_for(seconds: Int, circle_radius: F64, mix: Wetness = starting_mix) -> 
   player
 }
 
-fn held_within(distance: F64, player: Player) -> Int {
-  player.tray.paste.grains.count(
-    grain => grain.position.is_within(distance, player.hand_position())
-  )
-}
-
 test "a ball stays firm and round for as long as it's rolled" {
   set_time_limit(120s)
   player = rolled_for(each(2, 6), each(4.0, 9.0))
-  ball = held_within(12.0, player)
-  expect ball > 250 and held_within(15.0, player) < ball + 10
+  ball = player.grains_near_hand(12.0)
+  expect ball > 250 and player.grains_near_hand(15.0) < ball + 10
   solid = player.solid_places().count(place => place.is_within(12.0, player.hand_position()))
   expect solid * 10 > ball * 8
 }
@@ -34,20 +28,19 @@ test "a ball melts when the hand stops, and then droops away" {
   var player = rolled_for(2, 5.0, mix: each(starting_mix, driest))
   player.wait(1.5)
   expect not player.tray.paste.is_solid_near(player.hand_position(), 12.0)
-  expect held_within(12.0, player) > 150
+  expect player.grains_near_hand(12.0) > 150
   player.wait(5.0)
-  expect held_within(12.0, player) < 20
+  expect player.grains_near_hand(12.0) < 20
 }
 
 test "a handful that's grabbed by a double click is lifted out, and droops away" {
   set_time_limit(120s)
-  var player = Player.pressing(:palm, 41.0, 60.0)
-  player.wait(0.1)
-  player.tray.obey(:release)
+  var player = Player()
+  player.use_tool(:palm, 41.0, 60.0, seconds: 0.1)
   player.wait(0.1)
   player.tray.obey(:press(:palm, Vector(41.0, 60.0)))
   player.wait(7.0)
-  expect held_within(12.0, player) < 20
+  expect player.grains_near_hand(12.0) < 20
 }
 
 type Tenths = Int where 1 <= it <= 4

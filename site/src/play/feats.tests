@@ -57,8 +57,7 @@ test "a marble that's lowered in by the ladle hasn't bounced, even after a punch
   expect player.tray.marbles[0].is_drowned(player.tray.paste)
   expect not happening(player.tray).has(:drown)
 
-  player.tray.obey(:press(:fist, Vector(55.0, 24.0)))
-  player.tray.obey(:release)
+  player.use_tool(:fist, 55.0, 24.0)
   player.wait(3.0)
   expect not happening(player.tray).has(:drown)
 }
@@ -86,7 +85,7 @@ test "only a quick stroke that's in wetted paste and leaves it liquid shows it t
 test "a stroke through a wet patch counts, unless it runs on and jams" {
   set_time_limit(120s)
   var player = Player(:large)
-  for x in [30.0, 40.0, 50.0] { player.hold(:jug, x, 62.0, 1.5) }
+  for x in [30.0, 40.0, 50.0] { player.use_tool(:jug, x, 62.0, seconds: 1.5) }
   player.tray.obey(:press(:finger, Vector(25.0, 62.0)))
   player.wait(1.0)
   (x, is_ticked) = each((50.0, true), (100.0, false))
@@ -99,7 +98,7 @@ test "one long stroke that jams at its far end shows only that, and one that nev
   set_time_limit(120s)
   (last_x, feat) = each((90, Feat.jam), (126, Feat.slide))
   var player = Player(:large), seen = Set<Feat>(), most_solid = 0
-  for x in 18..=last_x by 12 { player.hold(:jug, F64(x), 62.0, 1.5) }
+  for x in 18..=last_x by 12 { player.use_tool(:jug, F64(x), 62.0, seconds: 1.5) }
   player.tray.obey(:press(:finger, Vector(18.0, 62.0)))
   player.wait(2.0)
   for tick in 1..=210 {

@@ -2,7 +2,7 @@ import ../physics/dish { Dish }
 import ../physics/paste { arranged, mixed, streaked }
 import ../physics/vector { Vector }
 import ./feats
-import ./tray { with_streak }
+import ./helpers { Player }
 
 test "the gauge counts a spilled grain like any other" {
   var paste = arranged(:small, [(Vector(5.0, 75.5), 0)])
@@ -39,7 +39,7 @@ test "evening out keeps the gauge's word, ends its range, and ticks nothing" {
     (50, 0, 1_000_000, "Just right", "From Dry to Runny"),
     (25, 1_000_000, 500_000, "Thin", "From Just right to Runny"),
   )
-  var tray = with_streak(each(Dish.small, Dish.large), percent, left, rest).tray
+  var tray = Player.with_streak(each(Dish.small, Dish.large), percent, left, rest).tray
   before = Gauge.of(tray.paste)
   expect before.reading().word == word and before.range_in_words() == range
 

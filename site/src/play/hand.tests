@@ -74,8 +74,8 @@ test "a hand stays over the dish, wherever the pointer goes" {
 
 test "a punch lands wherever it was aimed from, and the paste stops it near the surface" {
   set_time_limit(120s)
-  var player = Player.pressing(:fist, each(2.0, 41.0), each(5.0, 70.0))
-  player.tray.obey(:release)
+  var player = Player()
+  player.use_tool(:fist, each(2.0, 41.0), each(5.0, 70.0))
   var deepest = 0.0, most_solid = 0
   while player.tray.hand is not none {
     deepest = max(deepest, player.hand_position().y)
@@ -95,8 +95,8 @@ test "a fist that's left resting where it struck sinks in" {
 }
 
 test "a hand that's let go stays where it was, and is gone a moment later" {
-  var player = Player.pressing(:finger, 30.0, 20.0)
-  player.tray.obey(:release)
+  var player = Player()
+  player.use_tool(:finger, 30.0, 20.0)
   player.drag(60.0, 20.0, 0.25)
   expect player.hand_position() == Vector(30.0, 20.0)
   player.wait(0.1)

@@ -2,17 +2,24 @@
 // y = 51 and the floor is at y = 74.4.
 import ../physics/dish { Dish }
 import ../physics/hardness
+import ../physics/paste { mixed, streaked }
 import ../physics/vector { Vector }
 import ../physics/wetness { Wetness, starting_mix }
-import ./tray { Tool, Tray, tray_of }
+import ./tray { Tool, Tray }
 
 // Someone at a dish that has had a moment to settle.
 pub data Player { tray: Tray }
 
 pub fn Player.new(dish: Dish = :small, mix: Wetness = starting_mix) -> Player {
-  var player = Player { tray: tray_of(dish, mix) }
+  var player = Player { tray: Tray(mixed(dish, mix)) }
   player.wait(0.5)
   player
+}
+
+// A calm dish, with one wetness in this percentage of its grains from the left.
+pub fn Player.with_streak(dish: Dish, percent: Int, left: Wetness, rest: Wetness) -> Player {
+  paste = Player(dish).tray.paste
+  Player { tray: Tray(streaked(paste, paste.grains.size * percent / 100, left, rest)) }
 }
 
 pub fn Player.pressing(tool: Tool, x: F64, y: F64) -> Player {
@@ -30,8 +37,8 @@ pub fn Player.wait(edit self, seconds: F64) {
   @drag(pointer.x, pointer.y, seconds)
 }
 
-// Holds a tool still, and lets go.
-pub fn Player.hold(edit self, tool: Tool, x: F64, y: F64, seconds: F64) {
+// Holds a tool still, and lets go. With no time given, that's a click.
+pub fn Player.use_tool(edit self, tool: Tool, x: F64, y: F64, seconds: F64 = 0.0) {
   @tray.obey(:press(tool, Vector(x, y)))
   @drag(x, y, seconds)
   @tray.obey(:release)
@@ -85,6 +92,6 @@ pub fn Player.grains_above(self, y: F64) -> Int {
   @tray.paste.grains.count(grain => grain.position.y < y)
 }
 
-pub fn Player.grains_in_ladle(self) -> Int {
-  @tray.paste.grains.count(grain => grain.position.is_within(9.0, @hand_position()))
+pub fn Player.grains_near_hand(self, distance: F64) -> Int {
+  @tray.paste.grains.count(grain => grain.position.is_within(distance, @hand_position()))
 }

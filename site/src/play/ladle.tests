@@ -12,11 +12,10 @@ test "a ladle carries paste without leaking while it moves, and pours once it's 
   player.drag(41.0, 18.0, 2.0)
   player.drag(55.0, 18.0, 0.5)
   player.drag(41.0, 18.0, 0.5)
-  bowl = player.hand_position()
-  expect bowl.is_within(3.0, Vector(41.0, 18.0))
+  expect player.hand_position().is_within(3.0, Vector(41.0, 18.0))
 
   // Half a disc of radius 8 has room for about 120 grains.
-  expect player.tray.paste.grains.count(grain => grain.position.is_within(9.0, bowl)) > 110
+  expect player.grains_near_hand(9.0) > 110
   player.wait(6.0)
   expect player.grains_above(35.0) < 30
 }
@@ -32,7 +31,7 @@ test "a ladle that's carried gently stays level and full, and pours once it's st
     expect player.tray.hand?.tilt() == 0.0 and feats.happening(player.tray).is_empty()
   }
 
-  expect player.grains_in_ladle() > 100
+  expect player.grains_near_hand(9.0) > 100
 
   tremble = each(0.0, 0.5)
   for tick in 1..=480 {
@@ -40,7 +39,7 @@ test "a ladle that's carried gently stays level and full, and pours once it's st
     if tick == 240 { expect feats.happening(player.tray) == [:pour] }
   }
 
-  expect player.grains_in_ladle() == 0
+  expect player.grains_near_hand(9.0) == 0
 }
 
 // A ladle high over the pool, with paste in it for as long as the test likes.

@@ -24,7 +24,7 @@ fn spilled(player: Player) -> Map<Int, Int> {
 // Wets a patch, and flings ladles of it onto the table at the left.
 fn with_wet_spill(dish: Dish) -> Player {
   var player = Player(dish)
-  player.hold(:jug, 57.0, 62.0, 0.6)
+  player.use_tool(:jug, 57.0, 62.0, seconds: 0.6)
   while spilled(player).size <= 40 {
     player.tray.obey(:press(:ladle, Vector(57.0, 60.0)))
     player.drag(57.0, 20.0, 2.0)
@@ -41,7 +41,7 @@ test "Water and Sponge change the paste around the pointer or below it, and push
   (tool, limit) = each((Tool.jug, wettest), (Tool.sponge, driest))
   y = each(-20.0, 30.0, 62.0, 100.0)
   var player = Player(), untouched = copy player
-  player.hold(tool, 30.0, y, 1.5)
+  player.use_tool(tool, 30.0, y, seconds: 1.5)
   untouched.wait(1.5)
   paste = player.tray.paste
   expect paste.grains == untouched.tray.paste.grains
@@ -71,7 +71,7 @@ test "every grain can be brought to either limit, and then more changes nothing"
 test "a wet end stays the wetter for ten seconds, and less so if it's stirred" {
   set_time_limit(120s)
   var player = Player(each(Dish.small, Dish.large))
-  player.hold(:jug, 18.0, 62.0, 2.0)
+  player.use_tool(:jug, 18.0, 62.0, seconds: 2.0)
   water = player.tray.paste.water()
   var stirrer = copy player
   player.wait(10.0)
@@ -87,14 +87,14 @@ test "sponging the pool leaves a spill as wet as it was, and so do a punch, a ma
   (before, poured) = (spilled(player), player.tray.paste.water())
   expect before.size > 30 and before.values().sum() > 600_000 * before.size
 
-  player.hold(:sponge, 11.5, 70.0, 1.0)
+  player.use_tool(:sponge, 11.5, 70.0, seconds: 1.0)
   player.sweep(:sponge, 62.0, 60.0, 2.0)
   water = player.tray.paste.water()
   expect water < poured and spilled(player).keys() == before.keys()
   expect spilled(player).values().sum() == before.values().sum()
 
-  player.hold(:fist, 41.0, 60.0, 0.5)
-  player.hold(:marble, 50.0, 10.0, 2.0)
+  player.use_tool(:fist, 41.0, 60.0, seconds: 0.5)
+  player.use_tool(:marble, 50.0, 10.0, seconds: 2.0)
   wetnesses = copy player.tray.paste.wetnesses
   player.tray.obey(:wipe_up)
   expect player.tray.paste.wetnesses == wetnesses
@@ -107,7 +107,7 @@ test "from the air over the table, they reach the spill and not the pool" {
   (tool, limit) = each((Tool.jug, wettest), (Tool.sponge, driest))
   var player = with_wet_spill(:small)
   in_dish = player.tray.paste.water() - spilled(player).values().sum()
-  player.hold(tool, 5.0, 5.0, 3.0)
+  player.use_tool(tool, 5.0, 5.0, seconds: 3.0)
   after = spilled(player).values()
   expect not after.is_empty() and after.all(wetness => wetness == limit)
   expect player.tray.paste.water() - after.sum() == in_dish

@@ -1,7 +1,7 @@
 import random
 import ../physics/vector { Vector }
 import ../physics/wetness { starting_mix, wettest }
-import ./tray { with_streak }
+import ./helpers { Player }
 
 // Each run takes seconds, so there are only a few.
 type Seed = Int where 0 <= it < 24
@@ -15,7 +15,7 @@ test "any one stroke from wet paste is too runny to jam exactly if nothing near 
 
   // The wet paste ends near x = 51. The stroke goes to and fro in it, and may then end beyond it,
   // perhaps only just as it begins to jam.
-  var player = with_streak(:small, 67, wettest, starting_mix)
+  var player = Player.with_streak(:small, 67, wettest, starting_mix)
   var places =
     List.filled_by(2 * rng.below(3), i => Vector(if i % 2 == 0 { 40.0 } else { 18.0 }, 62.0))
   places.push(Vector(40.0 + 24.0 * rng.float(), 62.0))
@@ -46,7 +46,7 @@ test "any one stroke from wet paste is too runny to jam exactly if nothing near 
 
 test "a stroke ends when the finger slows or lifts, so a later one that jams doesn't spoil it" {
   set_time_limit(120s)
-  var player = with_streak(:small, 67, wettest, starting_mix)
+  var player = Player.with_streak(:small, 67, wettest, starting_mix)
   player.tray.obey(:press(:finger, Vector(18.0, 62.0)))
   player.wait(0.5)
   player.drag(38.0, 62.0, 0.25)

@@ -1,6 +1,5 @@
 // The paste together with all that's been put in it, and what the player can do to them.
 import ../physics/body { Body }
-import ../physics/dish { Dish }
 import ../physics/dye { Dye }
 import ../physics/hardness
 import ../physics/paste { Paste }
@@ -31,7 +30,7 @@ pub type Tray {
   // The limit is written out, so that a slip in `most_marbles` can't change the claim too.
   claim @marbles.size <= 12
 
-pub fn Tray.new(dish: Dish) -> Tray { Tray { paste: Paste(dish) } }
+pub fn Tray.new(take paste: Paste) -> Tray { Tray { paste } }
 
 pub fn Tray.obey(edit self, command: Command) {
   claim @paste.grains.size == old @paste.grains.size
@@ -98,7 +97,7 @@ pub fn Tray.obey(edit self, command: Command) {
     :release => @release()
     :wipe_up => @paste.wipe_up()
     :even_out => @paste.even_out()
-    :start_over => self = Tray(@paste.dish)
+    :start_over => self = Tray(Paste(@paste.dish))
   }
 }
 

@@ -1,12 +1,10 @@
 import random
-import ../physics/dish { Side }
-import ../physics/paste { arranged, mixed, streaked }
+import ../physics/dish { Dish, Side }
+import ../physics/paste { arranged, streaked }
 import ../physics/wetness { Wetness, driest, starting_mix, wettest }
 import ./census { Census }
 import ./feats
 import ./helpers { Player }
-
-pub fn tray_of(dish: Dish, mix: Wetness) -> Tray { Tray { paste: mixed(dish, mix) } }
 
 // A frenzy with just these is the roughest, and leaves the mix as it was.
 const rough_tools: List<Tool> = [:finger, :fist, :ladle, :palm, :marble, :dropper]
@@ -183,7 +181,7 @@ test "the tools still find the surface when there's a row of marbles on the bott
 }
 
 test "both chores put a spill back, and only starting over takes out the coloring" {
-  var tray = Tray { paste: arranged(:small, [(Vector(5.0, 75.5), 0)]) }
+  var tray = Tray(arranged(:small, [(Vector(5.0, 75.5), 0)]))
   tray.obey(:press(:dropper, Vector(41.0, 60.0)))
   expect Census.of(tray.paste).spilled == 1
   chore = each(Command.wipe_up, Command.start_over)
@@ -269,21 +267,15 @@ test "wherever a drop is let go, it colors the paste that it falls on, and none 
 
 test "a drop falls past a speck to the spill below, and beside a puddle it colors nothing" {
   places = [Vector(2.0, 30.0), Vector(2.0, 75.5), Vector(3.0, 75.5)]
-  var tray = Tray { paste: arranged(:small, places.map(place => (place, 0))) }
+  var tray = Tray(arranged(:small, places.map(place => (place, 0))))
   expect tray.colored_by_drop(6.0, 75.0).is_empty()
   expect tray.colored_by_drop(2.0, 10.0) == places[1..]
   expect tray.colored_by_drop(2.0, 30.0) == places[..1]
 }
 
-// A calm dish, with one wetness in this percentage of its grains from the left.
-pub fn with_streak(dish: Dish, percent: Int, left: Wetness, rest: Wetness) -> Player {
-  paste = Player(dish).tray.paste
-  Player { tray: Tray { paste: streaked(paste, paste.grains.size * percent / 100, left, rest) } }
-}
-
 test "a dry half and a wet half even out to the starting mix, where 12 slides and 40 jams" {
   set_time_limit(120s)
-  var player = with_streak(each(Dish.small, Dish.large), 50, driest, wettest)
+  var player = Player.with_streak(each(Dish.small, Dish.large), 50, driest, wettest)
   expect not player.tray.paste.is_even()
   player.tray.obey(:even_out)
   expect player.tray.paste.wetnesses.all(wetness => wetness == starting_mix)
@@ -294,9 +286,9 @@ test "a dry half and a wet half even out to the starting mix, where 12 slides an
 test "evening out leaves the coloring and a sunken marble as they were, and splashes nothing" {
   set_time_limit(120s)
   dish = each(Dish.small, Dish.large)
-  var player = with_streak(dish, 50, driest, wettest)
-  player.hold(:dropper, dish.middle(), 62.0, 0.1)
-  player.hold(:marble, dish.middle() + each(-15.0, 15.0), 10.0, 10.0)
+  var player = Player.with_streak(dish, 50, driest, wettest)
+  player.use_tool(:dropper, dish.middle(), 62.0, seconds: 0.1)
+  player.use_tool(:marble, dish.middle() + each(-15.0, 15.0), 10.0, seconds: 10.0)
   expect player.tray.marbles[0].body.position.y > 69.0 and player.tray.paste.dyes.has(:pink)
 
   before = copy player.tray
@@ -313,7 +305,7 @@ test "evening out leaves the coloring and a sunken marble as they were, and spla
 
 test "evening out takes in a drop in the air, and a spill only once it's wiped up" {
   paste = arranged(:small, [(Vector(5.0, 75.5), 0), (Vector(11.2, 5.0), 0)])
-  var tray = Tray { paste: streaked(paste, 2, wettest, driest) }
+  var tray = Tray(streaked(paste, 2, wettest, driest))
   tray.obey(:even_out)
   expect tray.paste.wetnesses[0] == wettest and tray.paste.is_even()
   expect tray.paste.wetnesses[1..].all(wetness => wetness is 595 | 596)
