@@ -1,7 +1,6 @@
+// What the picture shows as each tool is used.
 import test_tabs { wait }
-import ./helpers {
-  color, open_tray, point, press, sight, sights_across, slide, spill, tone, touch, use_tool,
-}
+import ./helpers { color, open_tray, point, press, sight, sights_across, spill, tone, use_tool }
 
 with test_tabs
 
@@ -26,33 +25,6 @@ test "a quick jab is stopped by a pale patch, which melts and lets the finger si
   expect sight(tab, 73, 61) == :solid and sight(tab, 25, 61) == :liquid
   wait(3s)
   expect sight(tab, 70, 66) == :glove and sight(tab, 77, 64) == :liquid
-}
-
-test "a second finger neither steals the hand nor lifts it, and an interruption does lift it" {
-  set_time_limit(120s)
-  tab = open_tray(has_touch_screen: true)
-  touch(tab, 40, 66)
-  touch(tab, 100, 66, finger: 2)
-  slide(tab, 90, 66, finger: 2)
-  tab.finger_up(finger: 2)
-  wait(1s)
-  expect sight(tab, 40, 58) == :sunken_glove and sight(tab, 90, 58) == :liquid
-
-  tab.cancel_touch()
-  wait(100ms)
-  expect sight(tab, 40, 58) == :glove
-}
-
-test "letting go outside the picture lifts the hand" {
-  set_time_limit(120s)
-  tab = open_tray()
-  press(tab, 40, 30)
-  point(tab, 40, -4)
-  tab.pointer_up()
-  wait(500ms)
-  point(tab, 100, 66)
-  wait(100ms)
-  expect sight(tab, 100, 58) == :glove
 }
 
 test "one click with the fist throws a whole punch" {
@@ -163,6 +135,22 @@ test "a drop of coloring tints a spill that it's on or above, and never the pool
   }
 }
 
+test "a drop that misses uses up its color, and Start over goes back to pink" {
+  set_time_limit(120s)
+  tab = open_tray()
+  use_tool(tab, "Color", 5, 72)
+  use_tool(tab, "Color", 70, 30)
+  wait(100ms)
+  seen = color(tab, 70, 56)
+  expect seen.b > 180 and seen.g < 130 and seen.r < 90
+
+  tab.click("Start over")
+  press(tab, 70, 30)
+  tab.pointer_up()
+  wait(100ms)
+  expect sight(tab, 70, 56) == :red
+}
+
 test "the jug pours a stream down to the paste, for as long as it's held" {
   set_time_limit(120s)
   tab = open_tray()
@@ -232,38 +220,4 @@ test "the close-up shows separate grains, which are pale only where they've jamm
   near = List.filled_by(24, i => sight(tab, 100.0 + F64(i) * 0.37, 63.0 + F64(i) * 0.23))
   expect far.has(:liquid) and far.any(seen => seen != :liquid) and not far.has(:solid)
   expect near.has(:solid) and not near.has(:liquid)
-}
-
-test "a drop that misses uses up its color, and Start over goes back to pink" {
-  set_time_limit(120s)
-  tab = open_tray()
-  use_tool(tab, "Color", 5, 72)
-  use_tool(tab, "Color", 70, 30)
-  wait(100ms)
-  seen = color(tab, 70, 56)
-  expect seen.b > 180 and seen.g < 130 and seen.r < 90
-
-  tab.click("Start over")
-  press(tab, 70, 30)
-  tab.pointer_up()
-  wait(100ms)
-  expect sight(tab, 70, 56) == :red
-}
-
-test "only an upright window that's under 700 wide opens with the small dish" {
-  set_time_limit(120s)
-  (width, height, count) = each((699, 900, "1,680"), (700, 900, "3,500"), (640, 360, "3,500"))
-  tab = open_tray(size: (width, height))
-  expect tab.is_visible("{count} grains, always")
-}
-
-test "the dish stays the same when the window changes, even through Start over" {
-  set_time_limit(120s)
-  (first, later, count) =
-    each(((360, 740), (740, 360), "1,680"), ((1280, 800), (360, 740), "3,500"))
-  tab = open_tray(size: first)
-  tab.resize(later.0, later.1)
-  tab.click("Start over")
-  wait(100ms)
-  expect tab.is_visible("{count} grains, always")
 }

@@ -1,6 +1,6 @@
 // Steps for the page's tests. Places are in the scene's units. On a wide screen the scene is 147
 // across, the surface is near y = 51, and the floor is at y = 74.4.
-import test_tabs { BrowserTab, TestColor, css, open_blank_tab, wait }
+import test_tabs { BrowserTab, TestColor, becomes_true, css, open_blank_tab, wait }
 
 pub fn canvas() -> Text { css("canvas") }
 
@@ -53,6 +53,12 @@ pub fn hold_keys(tab: BrowserTab, keys: [Str], time: Duration) {
   for key in keys { tab.key_up(key) }
 }
 
+// Presses a button by the keys, and then focuses the tray.
+pub fn pick_up(tab: BrowserTab, button: Str) {
+  tab.press_in(button, "enter")
+  tab.focus(canvas())
+}
+
 pub fn color(tab: BrowserTab, x: F64, y: F64) -> TestColor {
   scale = pixels_per_unit(tab)
   tab.color_at(canvas(), x * scale, y * scale)
@@ -64,6 +70,7 @@ pub fn figure(tab: BrowserTab, name: Str) -> Int {
   tab.texts(css(".{name} dd"))[0].replace(",", "").to_int() else panic("it isn't a number")
 }
 
+// A finger that's down is veiled by the paste, and one that's been lifted hovers in front of it.
 pub type Sight =
   | liquid
   | solid
@@ -114,4 +121,19 @@ pub fn spill(tab: BrowserTab) {
   }
 
   tab.click("Finger")
+}
+
+// Holds Space and sweeps from side to side, until the gauge reads this word.
+pub fn sweep_until(tab: BrowserTab, word: Str) {
+  tab.key_down("space")
+  for turn in 0..20 {
+    keys = ["shift", if turn % 2 == 0 { "left" } else { "right" }]
+    for key in keys { tab.key_down(key) }
+    is_there = becomes_true(1400ms, () => reading(tab) == word)
+    for key in keys { tab.key_up(key) }
+    if is_there { break }
+  }
+
+  tab.key_up("space")
+  expect reading(tab) == word
 }

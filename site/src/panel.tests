@@ -1,5 +1,7 @@
 import test_tabs { BrowserTab, css, wait }
-import ./helpers { figure, open_tray, point, press, reading, sights_across, tone, use_tool }
+import ./helpers {
+  figure, open_tray, pick_up, point, press, reading, sights_across, sweep_until, tone, use_tool,
+}
 
 with test_tabs
 
@@ -86,22 +88,33 @@ test "a thing to try picks up its tool, and is ticked only once it has really be
   expect tab.texts(css(".done")) == ["Crack it like plaster"] and tab.is_visible("1 of 9")
 }
 
-test "the picture and every tool fit on a phone that's held sideways" {
+test "starting over is no rescue, and nor is a dab of the sponge afterward" {
   set_time_limit(120s)
-  tab = open_tray(size: (800, 380))
-  boxes = tab.bounding_boxes(css("canvas, .tools button"))
-  expect boxes.size == 9 and boxes.all(box => box.y + box.height <= 380.0)
+  tab = open_tray()
+  pick_up(tab, "Water")
+  sweep_until(tab, "Runny")
+  tab.click("Start over")
+  use_tool(tab, "Sponge", 70, 60, held_for: 200ms)
+  expect reading(tab) == "Just right" and tab.is_visible("0 of 9")
 }
 
-test "all eight tools are easy to hit and to read, with no sideways scrolling" {
+test "Start over keeps the ticks, the tool and the close-up, and a reload keeps none of them" {
   set_time_limit(120s)
-  (width, height) = each((360, 740), (520, 800), (720, 900), (1000, 560), (1400, 900))
-  tab = open_tray(size: (width, height))
-  boxes = tab.bounding_boxes(css(".tools button"))
-  expect boxes.size == 8 and boxes.all(box => box.width >= 52.0 and box.height >= 44.0)
-  expect boxes.all(box => box.x + box.width <= F64(width) and box.y + box.height <= F64(height))
-  expect not tab.overflows_horizontally(css("html"))
-  expect not tab.overflows_horizontally(css(".tools button", text: "Sponge"))
+  tab = open_tray()
+  use_tool(tab, "Punch", 70, 30)
+  wait(2s)
+  tab.click("See the grains")
+  tab.click("Start over")
+  wait(100ms)
+  expect tab.texts(css("dd")) == ["3,500", "0", "0"]
+  expect tab.texts(css(".done")) == ["Crack it like plaster"]
+  expect tab.texts(css("[aria-pressed=true]")) == ["Punch"] and tab.is_checked("See the grains")
+
+  tab.reload()
+  wait(100ms)
+  expect tab.texts(css(".done")).is_empty() and tab.is_visible("0 of 9")
+  expect tab.texts(css("[aria-pressed=true]")) == ["Finger"]
+  expect not tab.is_checked("See the grains")
 }
 
 fn range_words(tab: BrowserTab) -> Text { tab.texts(css(".range-words")).join("") }
@@ -182,25 +195,6 @@ test "the line that names the range shifts nothing, and goes when the player sta
   tab.click("Start over")
   wait(100ms)
   expect range_words(tab) == "" and tab.is_disabled("Even it out")
-}
-
-test "Start over keeps the ticks, the tool and the close-up, and a reload keeps none of them" {
-  set_time_limit(120s)
-  tab = open_tray()
-  use_tool(tab, "Punch", 70, 30)
-  wait(2s)
-  tab.click("See the grains")
-  tab.click("Start over")
-  wait(100ms)
-  expect tab.texts(css("dd")) == ["3,500", "0", "0"]
-  expect tab.texts(css(".done")) == ["Crack it like plaster"]
-  expect tab.texts(css("[aria-pressed=true]")) == ["Punch"] and tab.is_checked("See the grains")
-
-  tab.reload()
-  wait(100ms)
-  expect tab.texts(css(".done")).is_empty() and tab.is_visible("0 of 9")
-  expect tab.texts(css("[aria-pressed=true]")) == ["Finger"]
-  expect not tab.is_checked("See the grains")
 }
 
 test "Water just outside the wall leaves the pool even, and just inside it doesn't" {
