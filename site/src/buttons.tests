@@ -5,42 +5,6 @@ import ./helpers {
 
 with test_tabs
 
-test "a click on Even it out doesn't lift a hand that the space bar is holding down" {
-  set_time_limit(120s)
-  tab = open_tray()
-  use_tool(tab, "Water", 120, 62, held_for: 300ms)
-  tab.click("Finger")
-  expect tab.is_enabled("Even it out")
-  tab.focus(canvas())
-  point(tab, 40, 66)
-  tab.key_down("space")
-  wait(500ms)
-  tab.click("Even it out")
-  wait(500ms)
-  expect tab.is_disabled("Even it out") and sight(tab, 40, 58) == :sunken_glove
-  tab.key_up("space")
-  wait(100ms)
-  expect sight(tab, 40, 58) == :glove
-}
-
-test "a second finger can press Even it out while the first stays in the paste" {
-  set_time_limit(120s)
-  tab = open_tray(has_touch_screen: true)
-  use_tool(tab, "Water", 120, 62, held_for: 300ms)
-  tab.click("Finger")
-  expect tab.is_enabled("Even it out")
-  touch(tab, 40, 66)
-  wait(500ms)
-
-  // One that slides off the button has changed its mind.
-  (y, is_pressed) = each((20.0, true), (-40.0, false))
-  tab.finger_down("Even it out", 50.0, 20.0, finger: 2)
-  if not is_pressed { tab.finger_move("Even it out", 50.0, y, finger: 2) }
-  tab.finger_up(finger: 2)
-  wait(500ms)
-  expect tab.is_disabled("Even it out") == is_pressed and sight(tab, 40, 58) == :sunken_glove
-}
-
 // A control is found by its place on the page, so that it can be pressed even if it's grayed out.
 fn middle_of(tab: BrowserTab, control: Str) -> (F64, F64) {
   // The switch's words are pressed, and not its box, since a label has ways of its own.
@@ -54,6 +18,13 @@ fn click_over(tab: BrowserTab, control: Str) {
   tab.point_at(css("main"), x, y)
   tab.pointer_down()
   tab.pointer_up()
+}
+
+fn tap_over(tab: BrowserTab, control: Str) {
+  (x, y) = middle_of(tab, control)
+  tab.finger_down(css("main"), x, y, finger: 2)
+  tab.finger_up(finger: 2)
+  wait(100ms)
 }
 
 test "the space bar keeps a finger down through double clicks on the chores, and See the grains" {
@@ -72,7 +43,7 @@ test "the space bar keeps a finger down through double clicks on the chores, and
     click_over(tab, control)
     tab.key_repeat("space")
     wait(100ms)
-    expect sight(tab, 40, 58) == :sunken_glove
+    expect tab.is_disabled(control) and sight(tab, 40, 58) == :sunken_glove
   }
 
   click_over(tab, "See the grains")
@@ -85,21 +56,27 @@ test "the space bar keeps a finger down through double clicks on the chores, and
   tab.key_up("space")
   wait(100ms)
   expect not sights_across(tab, 51, 53, 58).has(:liquid) and tab.is_checked("See the grains")
+  expect sight(tab, 52, 58) == :glove
 }
 
-fn tap_over(tab: BrowserTab, control: Str) {
-  (x, y) = middle_of(tab, control)
-  tab.finger_down(css("main"), x, y, finger: 2)
-  tab.finger_up(finger: 2)
-  wait(100ms)
-}
-
-test "a second finger wipes up, switches the view and chooses a tool, which ends the hold" {
+test "a second finger does the chores, switches the view and chooses a tool, which ends the hold" {
   set_time_limit(120s)
   tab = open_tray(has_touch_screen: true)
   spill(tab)
+  use_tool(tab, "Water", 120, 62, held_for: 300ms)
+  tab.click("Finger")
   touch(tab, 40, 66)
   wait(500ms)
+
+  // One that slides off a button has changed its mind.
+  for slides_off in [true, false] {
+    tab.finger_down("Even it out", 50.0, 20.0, finger: 2)
+    if slides_off { tab.finger_move("Even it out", 50.0, -40.0, finger: 2) }
+    tab.finger_up(finger: 2)
+    wait(500ms)
+    expect tab.is_enabled("Even it out") == slides_off and sight(tab, 40, 58) == :sunken_glove
+  }
+
   tap_over(tab, "Wipe up")
   expect figure(tab, "spilled") == 0
   for is_on in [true, false] {
