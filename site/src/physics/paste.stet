@@ -4,6 +4,7 @@ import ./body { Body }
 import ./bonds { Bond }
 import ./cracks { Cracks }
 import ./dish { Dish, Side, floor_y, grain_radius }
+import ./dollop
 import ./dye { Dye }
 import ./evening
 import ./grain { Grain, steps_per_tick }
@@ -24,12 +25,6 @@ const soak_half_height = 27.0
 
 // The top of the pool, when all the paste is lying level in the dish.
 pub const full_pool_y = floor_y - F64(rows_poured) * row_height
-
-// A big dollop is made wider and not taller, since a tall one would splash out of the dish again.
-const least_dollop_width = 16
-const dollop_rows = 8
-const dollop_margin = 3
-const dollop_row_height = 0.9
 
 pub type Paste {
   pub readonly dish: Dish,
@@ -178,7 +173,7 @@ pub fn Paste.stain(edit self, center: Vector, side: Side, color: Dye) {
 // around them, or takes it away if it's negative. A grain takes no more than brings it to its
 // limit.
 pub fn Paste.soak(edit self, top: Vector, bottom_y: F64, dose: i32) {
-  claim identical(self, Paste { ..old self, wetnesses: @wetnesses })
+  claim @differs_only_in_water(old self)
   claim if dose >= 0 { @water() >= old @water() }
   claim if dose <= 0 { @water() <= old @water() }
 
@@ -222,87 +217,12 @@ pub fn Paste.wipe_up(edit self) {
   claim @wetnesses == old @wetnesses
   claim every grain in @grains { @dish.left() < grain.position.x < @dish.right() }
 
-  gather(edit @grains, @dish)
-}
-
-fn gather(edit grains: [Grain], dish: Dish) {
-  claim every grain in grains { dish.is_between_wall_faces(grain.position.x) }
-
-  count = grains.count(grain => not dish.is_between_wall_faces(grain.position.x))
-  width = (count / dollop_rows).clamp(least_dollop_width, dish.inner_width - 2 * dollop_margin)
-  bottom = room_overhead(grains, dish, F64(count.ceil_div(width)) * dollop_row_height)
-  var gathered = 0
-  for i in 0..grains.size {
-    invariant gathered >= 0 and every j in 0..i { dish.is_between_wall_faces(grains[j].position.x) }
-
-    if dish.is_between_wall_faces(grains[i].position.x) { continue }
-    (row, column) = (gathered / width, gathered % width - width / 2)
-    x = dish.middle() + F64(column) + 0.5 * F64(row % 2)
-    grains[i] = Grain { position: Vector(x, bottom - F64(row) * dollop_row_height) }
-    gathered += 1
-  }
-}
-
-// The bottom of the lowest gap above the picture where a dollop this tall would overlap nothing.
-// From any higher, it would land harder.
-fn room_overhead(grains: [Grain], dish: Dish, height: F64) -> F64 {
-  var bottom = 0.0
-  levels = grains
-    .filter(grain => dish.is_between_wall_faces(grain.position.x))
-    .map(grain => grain.position.y)
-  for y in reverse levels.sorted() {
-    if y > bottom - height - 2.0 { bottom = min(bottom, y - 2.0) }
-  }
-
-  bottom
+  dollop.gather(edit @grains, @dish)
 }
 
 pub fn Paste.water(self) -> Int { @wetnesses.sum() }
 
 pub fn Paste.solid_count(self) -> Int { @hardnesses.count(hardness.is_solid) }
-
-// The top of the pool around x. It's the lowest place where the grains thin out, so paste that's in
-// the air doesn't count, and nor does a trickle. The `discs` count as the grains that they
-// displace, or a row of them on the floor would be taken for the top.
-pub fn Paste.surface_y(self, x: F64, discs: [Body]) -> F64 {
-  middle = @dish.nearest_place_inside(Vector(x, 0.0), 12.0).x
-  var layers = [0; 40]
-  for grain in @grains {
-    if (grain.position.x - middle).abs() < 12.0 {
-      layers[((floor_y - grain.position.y) / 2.0).to_int_clamped(0, 39)] += 1
-    }
-  }
-
-  for disc in discs {
-    for layer in 0..layers.size {
-      rise = floor_y - 2.0 * F64(layer) - 1.0 - disc.position.y
-      half_chord = max(0.0, disc.radius * disc.radius - rise * rise).sqrt()
-      offset = disc.position.x - middle
-      width = min(12.0, offset + half_chord) - max(-12.0, offset - half_chord)
-      layers[layer] += (width * 58.0 / 24.0).to_int_clamped(0, 58)
-    }
-  }
-
-  // A full layer, 24 wide and 2 deep, has about 58 grains.
-  floor_y - 2.0 * F64(layers.find_where(count => count < 20) else layers.size)
-}
-
-// The top of the spilled paste that a point is in or above, or none if it's over bare table. Only
-// the lowest heap counts, so a speck can't shelter the spill under it.
-pub fn Paste.spill_y(self, point: Vector) -> F64? {
-  below = @grains.map(grain => grain.position).filter(place => {
-    @dish.is_spilled(place) and (place.x - point.x).abs() < 1.0 and place.y > point.y - 1.0
-  })
-
-  if below.any(place => place.is_within(1.0, point)) { return point.y }
-  levels = below.map(place => place.y).sorted()
-  var top = try levels.last()
-  for y in reverse levels {
-    if y > top - 2.0 { top = y }
-  }
-
-  top
-}
 
 pub fn Paste.is_solid_near(self, point: Vector, distance: F64) -> Bool {
   claim result == any i, grain in @grains {

@@ -1,3 +1,5 @@
+import ./surface
+
 // Fresh paste whose first few grains have been given these places and hardnesses.
 pub fn arranged(dish: Dish, changes: [(Vector, Hardness)]) -> Paste {
   var paste = Paste(dish)
@@ -111,7 +113,7 @@ test "paste that's heaped right out of the picture has its top there, and not on
     grain.position = Vector(32.0 + F64(i % 18), floor_y - 0.5 - 0.9 * F64(i / 18))
   }
 
-  expect paste.surface_y(41.0, []) < 0.0
+  expect surface.pool_y(paste, 41.0, []) < 0.0
 }
 
 // Moves grains from the top of the pool to the table, half on each side.

@@ -3,6 +3,7 @@ import ../physics/body { Body }
 import ../physics/dye { Dye }
 import ../physics/hardness
 import ../physics/paste { Paste }
+import ../physics/surface
 import ../physics/vector { Vector }
 import ../physics/wetness { starting_mix }
 import ./gauge { Gauge }
@@ -123,7 +124,9 @@ fn Tray.release(edit self) {
   if edit @hand is some(hand) { hand.release() }
 }
 
-fn Tray.surface_y(self, x: F64) -> F64 { @paste.surface_y(x, @marbles.map(marble => marble.body)) }
+fn Tray.surface_y(self, x: F64) -> F64 {
+  surface.pool_y(@paste, x, @marbles.map(marble => marble.body))
+}
 
 // A drop that's let go in the air lands on the paste below.
 fn Tray.drip(edit self, pointer: Vector) {
@@ -131,7 +134,7 @@ fn Tray.drip(edit self, pointer: Vector) {
   if side == :inside {
     landing = Vector(pointer.x, max(pointer.y, @surface_y(pointer.x) + 3.0))
     @paste.stain(@paste.dish.nearest_place_inside(landing, 1.0), side, @next_dye)
-  } else if @paste.spill_y(pointer) is some(y) {
+  } else if surface.spill_y(@paste, pointer) is some(y) {
     @paste.stain(Vector(pointer.x, y), side, @next_dye)
   }
 
