@@ -63,6 +63,10 @@ pub spec fn Paste.differs_only_in_color(self, other: Paste) -> Bool {
   identical(self, Paste { ..other, dyes: @dyes })
 }
 
+pub spec fn Paste.differs_only_in_motion(self, other: Paste) -> Bool {
+  identical(self, Paste { ..other, grains: @grains })
+}
+
 pub fn Paste.new(dish: Dish) -> Paste {
   claim result.dish == dish
   claim result.is_at_rest()

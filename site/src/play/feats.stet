@@ -4,7 +4,7 @@ import ../physics/hardness { is_solid }
 import ../physics/paste { Paste }
 import ./census { Census }
 import ./gauge { Gauge }
-import ./hand { Hand }
+import ./hand { Hand, jamming_reach }
 import ./tray { Tool, Tray }
 
 pub table Feat | invitation: Str                 | tool: Tool {
@@ -46,9 +46,8 @@ fn is_at_bottom(hand: Hand) -> Bool { hand.is_settled() and hand.body.position.y
 fn is_jamming(hand: Hand, paste: Paste) -> Bool {
   var solid = 0
   for i, grain in paste.grains {
-    if is_solid(paste.hardnesses[i]) and grain.position.is_within(12.0, hand.body.position) {
-      solid += 1
-    }
+    if not is_solid(paste.hardnesses[i]) { continue }
+    if grain.position.is_within(jamming_reach, hand.body.position) { solid += 1 }
   }
 
   hand.pursuit.pace > 15.0 and solid > 100

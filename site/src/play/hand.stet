@@ -25,6 +25,9 @@ table pose_of(grip: Grip) -> Pose {
   :palm(_)  => :palm
 }
 
+// Solid paste this near a hand counts as paste that it has jammed.
+pub const jamming_reach = 12.0
+
 // This is slow enough that the paste flows round a hand.
 const gentle_speed = 14.0
 const full_effort_speed = 55.0

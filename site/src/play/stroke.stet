@@ -2,7 +2,7 @@
 import ../physics/grain { tick_seconds }
 import ../physics/paste { Paste }
 import ./gauge { reading_of }
-import ./hand { Hand }
+import ./hand { Hand, jamming_reach }
 import ./pursuit { quick_speed }
 
 // A stroke has to go this far through wetted paste. It's judged when it ends, since it may yet jam.
@@ -12,8 +12,9 @@ const least_length = 10.0
 // pointer's reports, and paste that the finger has already struck takes a moment to set.
 const ticks_to_end = 12
 
-// A finger with fewer grains than this so near it is only skimming the paste.
-const nearness = 6.0
+// The paste that a finger is in is judged by the grains within this distance. With fewer than this
+// many there, it's only skimming.
+const sample_radius = 6.0
 const least_grains = 30
 
 pub type Strokes {
@@ -38,7 +39,7 @@ pub fn Strokes.tick(edit self, hand: Hand?, paste: Paste) {
     @wet_length += speed * tick_seconds
   }
 
-  if paste.is_solid_near(finger.body.position, 12.0) { @has_jammed = true }
+  if paste.is_solid_near(finger.body.position, jamming_reach) { @has_jammed = true }
 }
 
 // Ends the stroke that's under way.
@@ -50,7 +51,7 @@ pub fn Strokes.judge(edit self) {
 fn is_in_wetted(finger: Hand, paste: Paste) -> Bool {
   var count = 0, water = 0
   for i, grain in paste.grains {
-    if not grain.position.is_within(nearness, finger.body.position) { continue }
+    if not grain.position.is_within(sample_radius, finger.body.position) { continue }
     count += 1
     water += paste.wetnesses[i]
   }

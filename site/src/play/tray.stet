@@ -34,32 +34,24 @@ pub type Tray {
 pub fn Tray.new(take paste: Paste) -> Tray { Tray { paste } }
 
 pub fn Tray.obey(edit self, command: Command) {
+  // No command adds or removes a grain.
   claim @paste.grains.size == old @paste.grains.size
 
-  // No tool can harden paste by itself. It has to push.
-  claim if command != :start_over {
-    @paste.hardnesses == old @paste.hardnesses and identical(@paste.bonds, old @paste.bonds)
-  }
-
-  // Starting over leaves nothing hard or loaded, and nothing that could go on to make a mess.
+  // Start over leaves the starting mix, with nothing hard or loaded, and nothing in it that could
+  // go on to make a mess.
   claim if command == :start_over {
-    @hand is none and @marbles.is_empty() and @paste.is_at_rest()
-  }
-
-  // No command but Start over and Even it out changes any grain's water by itself.
-  claim if command == :start_over {
-    @mixer is none
+    @paste.is_at_rest()
+      and @hand is none
+      and @marbles.is_empty()
       and not @has_been_runny
       and every wetness in @paste.wetnesses { wetness == starting_mix }
-  } else if command == :even_out {
-    @paste.is_even() and @paste.water() == old @paste.water()
-  } else {
-    @paste.wetnesses == old @paste.wetnesses
   }
 
-  // Evening out changes nothing but the wetness of paste that isn't spilled.
+  // Even it out keeps the total of water, and changes only the wetness of paste that isn't spilled.
   claim if command == :even_out {
-    identical(self, Tray { ..old self, paste: @paste })
+    @paste.is_even()
+      and @paste.water() == old @paste.water()
+      and identical(self, Tray { ..old self, paste: @paste })
       and @paste.differs_only_in_water(old @paste)
       and every i, grain in @paste.grains {
         if @paste.dish.is_spilled(grain.position) {
@@ -68,21 +60,21 @@ pub fn Tray.obey(edit self, command: Command) {
       }
   }
 
-  // Coloring stays on the dropper's side of the glass, and only Start over takes it out.
-  claim match command {
-    :press(:dropper, at) => every i, grain in @paste.grains {
-      @paste.dish.side_of(grain.position) == @paste.dish.side_of(at)
-        or @paste.dyes[i] == (old @paste.dyes)[i]
-    }
-    :start_over => true
-    else => @paste.dyes == old @paste.dyes
-  }
-
-  // It changes nothing but the look.
-  claim if command is :press(:dropper, _) {
+  // A drop of coloring changes nothing but the look, and stays on the dropper's side of the glass.
+  claim if command is :press(:dropper, at) {
     @paste.differs_only_in_color(old @paste)
       and identical(@hand, old @hand)
       and identical(@marbles, old @marbles)
+      and every i, grain in @paste.grains {
+        @paste.dish.side_of(grain.position) == @paste.dish.side_of(at)
+          or @paste.dyes[i] == (old @paste.dyes)[i]
+      }
+  }
+
+  // Any other command may move grains, but changes no hardness, load, wetness or color. So no tool
+  // can harden paste by itself. It has to push.
+  claim if command is not :start_over | :even_out | :press(:dropper, _) {
+    @paste.differs_only_in_motion(old @paste)
   }
 
   // Water and Sponge are at work from when they're pressed until they're let go, and no longer.
@@ -191,7 +183,7 @@ fn Tray.tick(edit self, pointer: Vector, slowdown: F64) {
 
   for edit marble in @marbles { marble.tick(@paste) }
 
-  var bodies = @bodies()
+  var bodies = @bodies_with_hand_first()
   @paste.tick(edit bodies)
   if edit @hand is some(hand) { hand.body = bodies.remove(0) }
   for i, body in bodies { @marbles[i].body = body }
@@ -200,7 +192,9 @@ fn Tray.tick(edit self, pointer: Vector, slowdown: F64) {
   if @hand?.is_gone() == true { @hand = none }
 }
 
-fn Tray.bodies(self) -> List<Body> {
+// The hand has to come first. It may be a bowl, a ring or a palm, and `body.collide` takes every
+// body after the first for a disc.
+fn Tray.bodies_with_hand_first(self) -> List<Body> {
   var bodies = @marbles.map(marble => marble.body)
   if @hand is some(hand) { bodies.insert(0, hand.body) }
   bodies
