@@ -30,6 +30,7 @@ main {
 header { display: flex; flex-wrap: wrap; align-items: baseline; gap: 0 1rem; grid-column: 1 / -1 }
 h1 { margin: 0; color: var(--mint); font-size: 1.75rem }
 header p { margin: 0; color: var(--mist) }
+header .switch { margin-inline-start: auto; margin-block: 0.3rem }
 
 .play { display: grid; gap: 0.75rem; align-content: start; justify-items: center; min-width: 0 }
 
@@ -54,9 +55,6 @@ canvas:not(:focus-visible) + #keys { display: none }
 
 button { border: 1px solid var(--line); background: var(--panel); color: var(--chalk) }
 button:hover:enabled { border-color: var(--mist) }
-
-/* A grayed-out button would swallow the press that the page needs to keep the focus in the tray. */
-button:disabled { pointer-events: none }
 
 .tools { container-type: inline-size; display: flex; justify-content: center; gap: 0.5rem; width: 100% }
 .tools button { flex: 0 1 8rem; min-width: 0; height: 3rem; font-size: 1rem }
@@ -108,6 +106,15 @@ aside .mix { gap: 0.4rem }
 
 .chores { display: grid; grid-template-columns: 1fr 1fr; gap: 0.5rem }
 
+.feats small { color: var(--mist); font-size: 0.85rem; font-weight: 400 }
+.feats ul { display: grid; margin: 0 -0.5rem; padding: 0; list-style: none }
+.feats li { margin: 0 }
+.feats button { justify-content: start; width: 100%; padding-inline: 0.5rem; border-color: transparent; box-shadow: none; font-weight: 400 }
+.feats svg { color: var(--mist) }
+.feats .done, .feats .done svg { color: var(--mint) }
+
+.why p { margin: 0; color: var(--mist) }
+
 @media (min-width: 62rem) {
   main { grid-template-columns: minmax(34rem, calc((100dvh - 12rem) * 1.75)) 17.5rem; justify-content: center }
   aside { grid-row: span 2 }
@@ -124,21 +131,6 @@ aside .mix { gap: 0.4rem }
 @media (max-width: 32rem) {
   .tools { display: grid; grid-template-columns: repeat(4, 1fr) }
 }
-
-.switches { display: flex; gap: 1.25rem; margin-inline-start: auto; padding-block: 0.3rem }
-
-/* A switch's box takes the clicks on its words, since a label that's clicked always moves the focus. */
-.switch { position: relative }
-.switch input::after { content: ""; position: absolute; inset: 0 }
-
-.feats small { color: var(--mist); font-size: 0.85rem; font-weight: 400 }
-.feats ul { display: grid; margin: 0 -0.5rem; padding: 0; list-style: none }
-.feats li { margin: 0 }
-.feats button { justify-content: start; width: 100%; padding-inline: 0.5rem; border-color: transparent; box-shadow: none; font-weight: 400 }
-.feats svg { color: var(--mist) }
-.feats .done, .feats .done svg { color: var(--mint) }
-
-.why p { margin: 0; color: var(--mist) }
 
 /* On a phone that's held sideways, the tools go beside the picture. */
 @media (max-height: 30rem) and (orientation: landscape) {

@@ -1,7 +1,7 @@
 // A tray of cornstarch paste to poke, punch, scoop and roll.
 import site
 import ./toolbar { Toolbar }
-import ./buttons { Switch }
+import ./buttons { Main, Switch }
 import ./controls
 import ./panel
 import ./stage { Stage }
@@ -9,24 +9,18 @@ import ./stage { Stage }
 const config = site.Config { base: "./", wasm: ["site/src/engine"] }
 
 view Page() {
-  <main
-    class="dark"
-    on.pointerdown={buttons.note_landing(event)}
-    on.mousedown={buttons.keep_focus(event)}
-  >
+  <Main class="dark">
     <header>
       <h1>"A Tray of Cornstarch"</h1>
       <p>"Solid under a quick hand. Liquid the moment you stop."</p>
-      <div class="switches">
-        <Switch
-          label="See the grains"
-          is_on={controls.shows_grains}
-          on.flip={controls.switch_view()}
-        />
-      </div>
+      <Switch
+        label="See the grains"
+        is_on={controls.shows_grains}
+        on.flip={controls.switch_view()}
+      />
     </header>
     <div class="play"><Stage/><Toolbar/></div>
     <aside><panel.MixGauge/><panel.GrainCount/><panel.ThingsToTry/></aside>
     <panel.Explanation/>
-  </main>
+  </Main>
 }

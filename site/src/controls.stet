@@ -30,7 +30,7 @@ var holder: Holder? = none
 var arrows_held = List<Arrow>()
 var is_shift_held = false
 
-// This outlasts the hold, if a button ends that first.
+// Whether Space is down in the tray, even if it no longer holds anything.
 pub var is_space_down = false
 
 var commands = List<Command>()

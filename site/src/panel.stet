@@ -31,11 +31,7 @@ pub view MixGauge() {
     <div class="ends" aria-hidden="true"><span>"Drier"</span><span>"Wetter"</span></div>
     <p class="range-words" aria-live="polite">{stage.gauge.range_in_words() else ""}</p>
     // A click leaves the focus where it is, since this is about to be grayed out.
-    <Button
-      disabled={stage.is_even}
-      on.mousedown={event.prevent_default()}
-      on.press={controls.send(:even_out)}
-    >
+    <Button disabled={stage.is_even} takes_focus={false} on.press={controls.send(:even_out)}>
       <Icon name={icons.blend}/>"Even it out"
     </Button>
   </section>
