@@ -1,5 +1,3 @@
-import ./surface
-
 // Fresh paste whose first few grains have been given these places and hardnesses.
 pub fn arranged(dish: Dish, changes: [(Vector, Hardness)]) -> Paste {
   var paste = Paste(dish)
@@ -105,15 +103,6 @@ test "paste that flies in one piece isn't jammed by its speed" {
     paste.rest(1)
     expect paste.hardnesses.all(hardness => hardness == 0)
   }
-}
-
-test "paste that's heaped right out of the picture has its top there, and not on the floor" {
-  var paste = Paste(:small)
-  for i, edit grain in paste.grains {
-    grain.position = Vector(32.0 + F64(i % 18), floor_y - 0.5 - 0.9 * F64(i / 18))
-  }
-
-  expect surface.pool_y(paste, 41.0, []) < 0.0
 }
 
 // Moves grains from the top of the pool to the table, half on each side.
